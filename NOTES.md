@@ -1,0 +1,15 @@
+# Notes
+
+## Open questions
+- **Do the spools take turns?** SPEC.md doesn't say. They are wound one after another, in the order given, as a person would wind them. So "the best stretch" is the best one for the spool in hand.
+- **What is a turn?** Every visit to a peg counts as one, including the knots at a thread's two ends, and the turns of all the spools add up.
+- **May a stretch be repeated?** Yes. A second thread between the same two pegs counts as being as dark as the first, though on a real board it may hide behind it.
+
+## Rules that must always hold
+1. I can wind each spool without cutting it: every stretch starts at the peg where the last one ended, and goes to another peg that I have.
+2. I never run out of thread: the length that I'm told is the length that the sequence takes, and it's no more than the spool has.
+3. No peg takes more turns than it can hold, counting all the spools.
+4. Every change that's accepted lowers the error score, so the picture never gets worse.
+5. The preview is what the sequences make, and the score is that preview's score.
+6. Each stretch that's added is the most helpful one that fits.
+7. The work always stops, and the reason that I'm given is true.

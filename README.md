@@ -1,0 +1,3 @@
+# Pictures From One Thread
+
+A Stet package that turns a picture into instructions for winding thread between pegs.
