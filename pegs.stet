@@ -1,0 +1,93 @@
+// Where the pegs stand, and how much thread a route between them takes.
+//
+// Positions and lengths are whole numbers in one unit, which the caller chooses.
+
+import math { tau }
+
+// The square of the distance between two pegs has to fit in 64 bits.
+const max_coordinate = 1_000_000_000
+
+pub type Coordinate = Int where -max_coordinate <= it <= max_coordinate
+pub type Distance = Int where 0 <= it <= max_coordinate
+pub type Count = Int where 0 <= it
+
+// x grows to the right and y downward, from the picture's top left corner.
+pub data Peg {
+  x: Coordinate,
+  y: Coordinate,
+  capacity: Count,            // How many turns it can hold.
+  turn_length: Distance = 0,  // How much thread one turn takes.
+}
+
+// Spaces pegs evenly, clockwise from the top, on the circle that fills a square whose top left
+// corner is at (0, 0).
+pub fn Peg.ring(
+  count: Size,
+  diameter: Distance,
+  capacity: Count,
+  turn_length: Distance = 0,
+) -> List<Peg> {
+  radius = F64(diameter) / 2.0
+  List.filled_by(count, number => {
+    angle = tau * F64(number) / F64(count)
+    Peg {
+      x: nearest(radius + radius * angle.sin()),
+      y: nearest(radius - radius * angle.cos()),
+      capacity,
+      turn_length,
+    }
+  })
+}
+
+fn nearest(position: F64) -> Coordinate {
+  position.round().to_int(0, max_coordinate) else panic("a ring stays inside its square")
+}
+
+// The distance between two pegs, rounded up so that a spool never comes up short.
+pub fn span(from: Peg, to: Peg) -> Int {
+  claim result >= 0 and result * result >= squared_distance(from, to)
+  claim result == 0 or (result - 1) * (result - 1) < squared_distance(from, to)
+
+  across: Int = to.x - from.x
+  down: Int = to.y - from.y
+  squared = across * across + down * down
+  root = squared.isqrt()
+  if root * root < squared { root + 1 } else { root }
+}
+
+spec fn squared_distance(from: Peg, to: Peg) -> Int {
+  (to.x - from.x) * (to.x - from.x) + (to.y - from.y) * (to.y - from.y)
+}
+
+// Whether each visit is to one of the pegs, and not to the one that the thread is already at.
+pub spec fn is_route(peg_count: Int, route: [Int]) -> Bool {
+  (every peg in route { 0 <= peg < peg_count })
+    and every i in 1..route.size { route[i - 1] != route[i] }
+}
+
+// The thread that a route takes: a turn for each visit, and a span for each stretch.
+pub spec fn thread_needed(pegs: [Peg], route: [Int]) -> Int {
+  last = route.last() else return 0
+  before = route[..route.size - 1]
+  thread_needed(pegs, before) + thread_to_visit(pegs, before.last(), last)
+}
+
+spec fn thread_to_visit(pegs: [Peg], previous: Int?, peg: Int) -> Int {
+  to = pegs.get(peg) else return 0
+  from = pegs.get(previous else peg) else return 0
+  span(from, to) + to.turn_length
+}
+
+pub fn route_length(pegs: [Peg], route: [Int]) -> Int {
+  claim result == thread_needed(pegs, route)
+
+  var length = 0
+  for i, peg in route {
+    invariant length == thread_needed(pegs, route[..i])
+
+    length += pegs[peg].turn_length
+    if i > 0 { length += span(pegs[route[i - 1]], pegs[peg]) }
+  }
+
+  length
+}
