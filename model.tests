@@ -1,0 +1,47 @@
+// A slow, plain model of what thread does to a picture, written from README.md's words. It shares
+// nothing with the package but its types.
+
+import ./pegs { Peg }
+import ./picture { Grid }
+
+// The least whole number that's no shorter than the stretch, found by halving.
+pub fn length_between(a: Peg, b: Peg) -> Int {
+  squared = (i128(a.x) - b.x) * (i128(a.x) - b.x) + (i128(a.y) - b.y) * (i128(a.y) - b.y)
+  var low = 0, high = Int(a.x - b.x).abs() + Int(a.y - b.y).abs()
+  while low < high {
+    middle = (low + high) / 2
+    if i128(middle) * middle >= squared { high = middle } else { low = middle + 1 }
+  }
+
+  low
+}
+
+pub fn darkens(grid: Grid, a: Peg, b: Peg, cell: Int) -> Bool {
+  (column, row) = (cell % grid.columns, cell / grid.columns)
+  if Int(a.x - b.x).abs() >= Int(a.y - b.y).abs() {
+    crosses_middle((a.x, a.y), (b.x, b.y), column, row, grid.cell_size)
+  } else {
+    crosses_middle((a.y, a.x), (b.y, b.x), row, column, grid.cell_size)
+  }
+}
+
+// Whether the stretch crosses the middle of a column within the given row.
+fn crosses_middle(a: (Int, Int), b: (Int, Int), column: Int, row: Int, size: i128) -> Bool {
+  (left, right) = if a.0 < b.0 { (a, b) } else { (b, a) }
+  twice_middle = (2 * column + 1) * size
+  if not (2 * left.0 <= twice_middle < 2 * right.0) { return false }
+
+  // The height of the crossing is `height / scale`.
+  scale = 2 * i128(right.0 - left.0)
+  height = (2 * right.0 - twice_middle) * left.1 + (twice_middle - 2 * left.0) * right.1
+  row * size * scale <= height < (row + 1) * size * scale
+}
+
+pub fn ink_between(a: Peg, b: Peg, darkness: u8) -> Int {
+  side = max(Int(a.x - b.x).abs(), Int(a.y - b.y).abs())
+  if side == 0 {
+    0
+  } else {
+    (2 * Int(darkness) * length_between(a, b) + side) / (2 * side)
+  }
+}
