@@ -2,7 +2,7 @@
 // nothing with the package but its types.
 
 import ./pegs { Peg }
-import ./picture { Grid }
+import ./picture { Grid, Picture }
 
 // The least whole number that's no shorter than the stretch, found by halving.
 pub fn length_between(a: Peg, b: Peg) -> Int {
@@ -44,4 +44,30 @@ pub fn ink_between(a: Peg, b: Peg, darkness: u8) -> Int {
   } else {
     (2 * Int(darkness) * length_between(a, b) + side) / (2 * side)
   }
+}
+
+// One spool's thread on the board.
+pub data Winding { route: List<Int>, darkness: u8 }
+
+pub fn preview(grid: Grid, pegs: [Peg], windings: [Winding]) -> List<u8> {
+  List.filled_by(grid.columns * grid.rows, cell => {
+    var shade = 255
+    for winding in windings {
+      for i in 1..winding.route.size {
+        (a, b) = (pegs[winding.route[i - 1]], pegs[winding.route[i]])
+        if darkens(grid, a, b, cell) { shade -= ink_between(a, b, winding.darkness) }
+      }
+    }
+
+    u8(max(shade, 0))
+  })
+}
+
+pub fn score(picture: Picture, shades: [u8]) -> Int {
+  var total = 0
+  for cell, shade in shades {
+    total += (Int(shade) - Int(picture.shades[cell])).pow(2) * Int(picture.importance[cell])
+  }
+
+  total
 }

@@ -3,6 +3,7 @@
 // Positions and lengths are whole numbers in one unit, which the caller chooses.
 
 import math { tau }
+import ./routes { stretch_sum }
 
 // The square of the distance between two pegs has to fit in 64 bits.
 const max_coordinate = 1_000_000_000
@@ -59,23 +60,15 @@ spec fn squared_distance(from: Peg, to: Peg) -> Int {
   (to.x - from.x) * (to.x - from.x) + (to.y - from.y) * (to.y - from.y)
 }
 
-// Whether each visit is to one of the pegs, and not to the one that the thread is already at.
-pub spec fn is_route(peg_count: Int, route: [Int]) -> Bool {
-  (every peg in route { 0 <= peg < peg_count })
-    and every i in 1..route.size { route[i - 1] != route[i] }
-}
-
 // The thread that a route takes: a turn for each visit, and a span for each stretch.
 pub spec fn thread_needed(pegs: [Peg], route: [Int]) -> Int {
-  last = route.last() else return 0
-  before = route[..route.size - 1]
-  thread_needed(pegs, before) + thread_to_visit(pegs, before.last(), last)
+  route.sum(peg => turn_at(pegs, peg)) + stretch_sum(route, (from, to) => span_at(pegs, from, to))
 }
 
-spec fn thread_to_visit(pegs: [Peg], previous: Int?, peg: Int) -> Int {
-  to = pegs.get(peg) else return 0
-  from = pegs.get(previous else peg) else return 0
-  span(from, to) + to.turn_length
+pub spec fn turn_at(pegs: [Peg], peg: Int) -> Int { pegs.get(peg)?.turn_length else 0 }
+
+pub spec fn span_at(pegs: [Peg], from: Int, to: Int) -> Int {
+  if pegs.get(from) is some(a) and pegs.get(to) is some(b) { span(a, b) } else { 0 }
 }
 
 pub fn route_length(pegs: [Peg], route: [Int]) -> Int {

@@ -1,0 +1,119 @@
+// The ink that thread has laid on each cell, and how far that is from the picture.
+
+import ./line
+import ./pegs { Peg }
+import ./picture { Grid, Picture }
+import ./routes { stretch_sum }
+
+// Ink keeps adding up after a cell is black, so that taking a stretch off restores it exactly.
+pub data Cell { ink: i32, wanted: u8, importance: u8 }
+
+fn Cell.error(self) -> Int {
+  miss = max(255 - Int(@ink), 0) - @wanted
+  miss * miss * @importance
+}
+
+fn Cell.gain(self, ink: line.Ink) -> Int {
+  shade = max(255 - Int(@ink), 0)
+  darker = max(shade - ink, 0)
+  (shade - darker) * (shade + darker - 2 * Int(@wanted)) * @importance
+}
+
+pub type Canvas { pub readonly grid: Grid, pub readonly cells: List<Cell>, pub readonly error: Int }
+  claim @error
+    == @cells.sum(cell => cell_error(shade_under(cell.ink), cell.wanted, cell.importance))
+
+pub spec fn shade_under(ink: Int) -> Int { max(255 - ink, 0) }
+
+pub spec fn cell_error(shade: Int, wanted: Int, importance: Int) -> Int {
+  importance * (shade - wanted) * (shade - wanted)
+}
+
+pub fn Canvas.new(picture: Picture) -> Canvas {
+  cells = List.filled_by(picture.shades.size, i => {
+    Cell { ink: 0, wanted: picture.shades[i], importance: picture.importance[i] }
+  })
+
+  Canvas { grid: picture.grid, cells, error: cells.sum(cell => cell.error()) }
+}
+
+pub fn Canvas.shades(self) -> List<u8> { @cells.map(cell => u8(max(255 - cell.ink, 0))) }
+
+// How much the error would fall if this stretch were drawn.
+pub fn Canvas.gain(self, from: Peg, to: Peg, darkness: u8) -> Int {
+  ink = line.ink_per_cell(from, to, darkness)
+  var gain = 0
+  line.each_cell(@grid, from, to, at => { gain += @cells[at].gain(ink) })
+  gain
+}
+
+pub table Stroke | sign: Int {
+  draw           | 1
+  erase          | -1
+}
+
+// Draws each stretch of a route, or erases stretches that were drawn before.
+pub fn Canvas.paint(edit self, stroke: Stroke, pegs: [Peg], route: [Int], darkness: u8) {
+  claim @is_like(old self)
+  claim every i, cell in old @cells {
+    @cells[i].ink == cell.ink + stroke.sign * route_ink(@grid, pegs, route, darkness, i)
+  }
+
+  for next in 1..route.size {
+    invariant @is_like(old self)
+    invariant every i, cell in old @cells {
+      @cells[i].ink
+        == cell.ink
+          + stroke.sign * route_ink(@grid, pegs, route[..min(next, route.size)], darkness, i)
+    }
+
+    (from, to) = (pegs[route[next - 1]], pegs[route[next]])
+    @add_ink(line.cells(@grid, from, to), stroke.sign * line.ink_per_cell(from, to, darkness))
+  }
+}
+
+fn Canvas.add_ink(edit self, crossed: [Int], ink: Int) {
+  claim @is_like(old self)
+  claim every i, cell in old @cells {
+    @cells[i].ink == cell.ink + ink * crossed.count(at => at == i)
+  }
+
+  for done, at in crossed {
+    invariant @error
+      == @cells.sum(cell => cell_error(shade_under(cell.ink), cell.wanted, cell.importance))
+    invariant @is_like(old self)
+    invariant every i, cell in old @cells {
+      @cells[i].ink == cell.ink + ink * crossed[..done].count(each => each == i)
+    }
+
+    before = @cells[at]
+    after = Cell { ..before, ink: i32(before.ink + ink) }
+    @cells[at] = after
+    @error += after.error() - before.error()
+  }
+}
+
+// Whether two canvases are of the same picture, whatever their ink.
+pub spec fn Canvas.is_like(self, other: Canvas) -> Bool {
+  @grid == other.grid and @cells.size == other.cells.size and every i, cell in @cells {
+    cell.wanted == other.cells[i].wanted and cell.importance == other.cells[i].importance
+  }
+}
+
+// The ink that a route's stretches lay on one cell.
+pub spec fn route_ink(grid: Grid, pegs: [Peg], route: [Int], darkness: u8, cell: Int) -> Int {
+  stretch_sum(route, (from, to) => stretch_ink(grid, pegs, from, to, darkness, cell))
+}
+
+pub spec fn stretch_ink(
+  grid: Grid,
+  pegs: [Peg],
+  from: Int,
+  to: Int,
+  darkness: u8,
+  cell: Int,
+) -> Int {
+  a = pegs.get(from) else return 0
+  b = pegs.get(to) else return 0
+  line.ink_per_cell(a, b, darkness) * line.cells(grid, a, b).count(at => at == cell)
+}
