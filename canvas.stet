@@ -72,6 +72,36 @@ pub fn Canvas.paint(edit self, stroke: Stroke, pegs: [Peg], route: [Int], darkne
   }
 }
 
+// Erases one route and draws another, but only if that lowers the error. Says whether it did.
+pub fn Canvas.swap_if_better(
+  edit self,
+  pegs: [Peg],
+  removed: [Int],
+  added: [Int],
+  darkness: u8,
+) -> Bool {
+  claim @is_like(old self)
+  claim if result { @error < old @error } else { identical(self, old self) }
+  claim if result {
+    every i, cell in old @cells {
+      @cells[i].ink
+        == cell.ink
+          - route_ink(@grid, pegs, removed, darkness, i)
+          + route_ink(@grid, pegs, added, darkness, i)
+    }
+  }
+
+  error_before = @error
+  @paint(:erase, pegs, removed, darkness)
+  @paint(:draw, pegs, added, darkness)
+  if @error < error_before { return true }
+
+  @paint(:erase, pegs, added, darkness)
+  @paint(:draw, pegs, removed, darkness)
+  prove @cells == old @cells
+  false
+}
+
 fn Canvas.add_ink(edit self, crossed: [Int], ink: Int) {
   claim @is_like(old self)
   claim every i, cell in old @cells {

@@ -7,3 +7,81 @@ pub spec fn stretch_sum(route: [Int], amount: fn(Int, Int) -> Int) -> Int {
   stretch_sum(route[..route.size - 1], amount)
     + amount(route[route.size - 2], route[route.size - 1])
 }
+
+// Joining two routes makes one more stretch, between them.
+proof fn stretch_sum_join(a: [Int], b: [Int], amount: fn(Int, Int) -> Int) {
+  claim stretch_sum(a + b, amount)
+    == stretch_sum(a, amount)
+      + stretch_sum(b, amount)
+      + if a.size > 0 and b.size > 0 { amount(a[a.size - 1], b[0]) } else { 0 }
+}
+
+// Whether each visit is to one of the pegs, and not to the one that the thread is already at.
+pub spec fn is_route(peg_count: Int, route: [Int]) -> Bool {
+  (every peg in route { 0 <= peg < peg_count })
+    and every i in 1..route.size { route[i - 1] != route[i] }
+}
+
+pub spec fn visits_to(route: [Int], peg: Int) -> Int { route.count(visit => visit == peg) }
+
+// Replaces the visits `start..end` of a route with `section`.
+pub data Splice { start: Size, end: Size, section: List<Int> } where start <= end
+
+// Whether the section is a route that starts and ends on the same pegs as the visits that it
+// replaces, so that the stretches around it stay put. At an end of the route there are none.
+pub fn Splice.joins(self, peg_count: Int, route: [Int]) -> Bool {
+  claim if result {
+    @end <= route.size and is_route(peg_count, @section) and @keeps_ends(route)
+  }
+
+  if @end > route.size { return false }
+  if not @section.all(peg => 0 <= peg < peg_count) { return false }
+  for i in 1..@section.size {
+    if @section[i - 1] == @section[i] { return false }
+  }
+
+  if @start == 0 and @end == route.size { return @section.size != 1 }
+  removed = route[@start..@end]
+  not removed.is_empty()
+    and (@start == 0 or @section.first() == removed.first())
+    and (@end == route.size or @section.last() == removed.last())
+}
+
+pub spec fn Splice.keeps_ends(self, route: [Int]) -> Bool {
+  if @start == 0 and @end == route.size { return @section.size != 1 }
+  @start < @end <= route.size
+    and @section.size > 0
+    and (@start == 0 or @section[0] == route[@start])
+    and (@end == route.size or @section[@section.size - 1] == route[@end - 1])
+}
+
+pub fn Splice.applied_to(self, route: [Int]) -> List<Int> {
+  claim result == @spliced(route)
+
+  var changed = copy route[..@start]
+  changed.extend(@section)
+  changed.extend(route[@end..])
+  changed
+}
+
+pub spec fn Splice.spliced(self, route: [Int]) -> [Int] {
+  if @end > route.size { route } else { route[..@start] + @section + route[@end..] }
+}
+
+// A splice changes a route's total by the difference between the two sections' totals.
+pub proof fn stretch_sum_splice(route: [Int], splice: Splice, amount: fn(Int, Int) -> Int) {
+  require splice.end <= route.size, splice.keeps_ends(route)
+  claim stretch_sum(splice.spliced(route), amount)
+    == stretch_sum(route, amount)
+      - stretch_sum(route[splice.start..splice.end], amount)
+      + stretch_sum(splice.section, amount)
+
+  head = route[..splice.start]
+  removed = route[splice.start..splice.end]
+  tail = route[splice.end..]
+  prove route == head + removed + tail
+  stretch_sum_join(head, removed, amount)
+  stretch_sum_join(head + removed, tail, amount)
+  stretch_sum_join(head, splice.section, amount)
+  stretch_sum_join(head + splice.section, tail, amount)
+}

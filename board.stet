@@ -1,0 +1,166 @@
+// The board with its threads on it. Every change to a thread goes through `Board.try_splice`, which
+// keeps the rules whatever a search proposes.
+
+import ./canvas { Canvas, route_ink, stretch_ink }
+import ./pegs { Count, Peg, route_length, span_at, thread_needed }
+import ./picture { Grid, Picture }
+import ./routes { Splice, is_route, stretch_sum_splice, visits_to }
+
+pub data Spool {
+  length: Count,
+  darkness: u8,  // How many shades darker a level stretch makes each cell that it crosses.
+}
+
+pub data Thread { spool: Spool, route: List<Int>, length: Int }
+
+pub type Board {
+  pub readonly pegs: List<Peg>,
+  pub readonly threads: List<Thread>,
+  pub readonly canvas: Canvas,
+  pub readonly errors: List<Int>,  // The bare board's error, and then the error after each change.
+  turns: List<Int>,
+}
+  claim every thread in @threads {
+    is_route(@pegs.size, thread.route) and thread.route.size != 1
+  }
+  claim every thread in @threads {
+    thread.length == thread_needed(@pegs, thread.route) and thread.length <= thread.spool.length
+  }
+  claim @turns.size == @pegs.size and every number, peg in @pegs {
+    @turns[number] == turns_on(@threads, number) and @turns[number] <= peg.capacity
+  }
+  claim every i, cell in @canvas.cells { cell.ink == ink_on(@canvas.grid, @pegs, @threads, i) }
+  claim @errors.last() == @canvas.error
+    and every i in 1..@errors.size { @errors[i] < @errors[i - 1] }
+
+pub spec fn turns_on(threads: [Thread], peg: Int) -> Int {
+  threads.sum(thread => visits_to(thread.route, peg))
+}
+
+pub spec fn ink_on(grid: Grid, pegs: [Peg], threads: [Thread], cell: Int) -> Int {
+  threads.sum(thread => route_ink(grid, pegs, thread.route, thread.spool.darkness, cell))
+}
+
+pub fn Board.new(picture: Picture, pegs: [Peg], spools: [Spool]) -> Board {
+  canvas = Canvas(picture)
+  Board {
+    pegs,
+    threads: spools.map(spool => Thread { spool, route: [], length: 0 }),
+    errors: [canvas.error],
+    canvas,
+    turns: List.filled(pegs.size, 0),
+  }
+}
+
+pub type Obstacle = peg_full | too_long
+
+// Says why a splice doesn't fit, if it doesn't. A full peg comes first, as more thread wouldn't
+// help.
+pub fn Board.obstacle(self, spool: Size, splice: Splice) -> Obstacle? {
+  require spool < @threads.size, splice.end <= @threads[spool].route.size
+  spec replaced = @threads[spool].route[splice.start..splice.end]
+  claim (result is some(:peg_full)) == not @has_room(replaced, splice.section)
+  claim (result is none)
+    == (@has_room(replaced, splice.section)
+      and @has_thread(@threads[spool], replaced, splice.section))
+
+  thread = @threads[spool]
+  removed = thread.route[splice.start..splice.end]
+  overflows = splice.section.any(peg => {
+    more_turns = splice.section.count(visit => visit == peg) - removed.count(visit => visit == peg)
+    @turns[peg] + more_turns > @pegs[peg].capacity
+  })
+
+  if overflows { return :peg_full }
+  if thread.length_after(@pegs, splice) > thread.spool.length { :too_long } else { none }
+}
+
+pub spec fn Board.has_room(self, removed: [Int], added: [Int]) -> Bool {
+  every number, peg in @pegs {
+    turns_on(@threads, number) - visits_to(removed, number) + visits_to(added, number)
+      <= peg.capacity
+  }
+}
+
+pub spec fn Board.has_thread(self, thread: Thread, removed: [Int], added: [Int]) -> Bool {
+  thread.length - thread_needed(@pegs, removed) + thread_needed(@pegs, added) <= thread.spool.length
+}
+
+fn Thread.length_after(self, pegs: [Peg], splice: Splice) -> Int {
+  @length
+    - route_length(pegs, @route[splice.start..splice.end])
+    + route_length(pegs, splice.section)
+}
+
+// Makes the splice if it fits and lowers the error, and says whether it did.
+pub fn Board.try_splice(edit self, spool: Size, splice: Splice) -> Bool {
+  require spool < @threads.size, splice.joins(@pegs.size, @threads[spool].route)
+  claim @is_like(old self)
+  claim if result { @errors == old @errors + [@canvas.error] } else { identical(self, old self) }
+
+  if @obstacle(spool, splice) is not none { return false }
+
+  thread = @threads[spool]
+  removed = thread.route[splice.start..splice.end]
+  if not @canvas.swap_if_better(@pegs, removed, splice.section, thread.spool.darkness) {
+    return false
+  }
+
+  move_turns(edit @turns, removed, splice.section)
+  @threads[spool] = thread.spliced(@canvas.grid, @pegs, splice)
+  @errors.push(@canvas.error)
+  true
+}
+
+fn Thread.spliced(self, grid: Grid, pegs: [Peg], splice: Splice) -> Thread {
+  proved require splice.end <= @route.size and splice.keeps_ends(@route)
+  proved require is_route(pegs.size, @route) and is_route(pegs.size, splice.section)
+  proved require @length == thread_needed(pegs, @route)
+  spec removed = @route[splice.start..splice.end]
+  claim result.spool == @spool and is_route(pegs.size, result.route)
+  claim if @route.size != 1 { result.route.size != 1 }
+  claim result.length == thread_needed(pegs, result.route)
+  claim result.length
+    == @length - thread_needed(pegs, removed) + thread_needed(pegs, splice.section)
+  claim every peg: Int {
+    visits_to(result.route, peg)
+      == visits_to(@route, peg) - visits_to(removed, peg) + visits_to(splice.section, peg)
+  }
+
+  claim every cell: Int {
+    route_ink(grid, pegs, result.route, @spool.darkness, cell)
+      == route_ink(grid, pegs, @route, @spool.darkness, cell)
+        - route_ink(grid, pegs, removed, @spool.darkness, cell)
+        + route_ink(grid, pegs, splice.section, @spool.darkness, cell)
+  } by {
+    stretch_sum_splice(
+      @route,
+      splice,
+      (from, to) => stretch_ink(grid, pegs, from, to, @spool.darkness, cell),
+    )
+  }
+
+  prove @route == @route[..splice.start] + removed + @route[splice.end..]
+  proof stretch_sum_splice(@route, splice, (from, to) => span_at(pegs, from, to))
+  Thread { spool: @spool, route: splice.applied_to(@route), length: @length_after(pegs, splice) }
+}
+
+fn move_turns(edit turns: List<Int>, removed: [Int], added: [Int]) {
+  claim turns.size == old turns.size
+  claim every peg, count in old turns {
+    turns[peg] == count - visits_to(removed, peg) + visits_to(added, peg)
+  }
+
+  for peg in removed { turns[peg] -= 1 }
+  for peg in added { turns[peg] += 1 }
+}
+
+// Whether this board has the same picture, pegs and spools as an earlier one, and the same first
+// error.
+pub spec fn Board.is_like(self, earlier: Board) -> Bool {
+  @pegs == earlier.pegs
+    and @canvas.is_like(earlier.canvas)
+    and @threads.size == earlier.threads.size
+    and (every i, thread in @threads { thread.spool == earlier.threads[i].spool })
+    and @errors.first() == earlier.errors.first()
+}

@@ -1,0 +1,53 @@
+// A black square with a peg at each corner, numbered clockwise. Its sides run through the middles
+// of the outer cells, and are 30 long.
+fn black_square(capacity: Count, spools: [Spool]) -> Board {
+  grid = Grid { columns: 4, rows: 4, cell_size: 10 }
+  corners = [(5, 5), (35, 5), (35, 35), (5, 35)].map(((x, y)) => Peg { x, y, capacity })
+  Board(Picture(grid, List.filled(16, 0), List.filled(16, 1)), corners, spools)
+}
+
+fn splice(start: Size, end: Size, take section: List<Int>) -> Splice {
+  Splice { start, end, section }
+}
+
+test "a thread can be started, extended and rerouted" {
+  var board = black_square(9, [Spool { length: 999, darkness: 50 }])
+  expect board.try_splice(0, splice(0, 0, [0, 1]))
+  expect board.try_splice(0, splice(1, 2, [1, 2]))
+  expect board.try_splice(0, splice(0, 2, [0, 3, 1]))
+  expect board.threads[0].route == [0, 3, 1, 2] and board.threads[0].length == 30 + 43 + 30
+  expect board.turns == [1, 1, 1, 1] and board.errors.size == 4
+}
+
+test "a spool can be used to its very end, and no further" {
+  var board = black_square(9, [Spool { length: 60, darkness: 50 }])
+  expect board.try_splice(0, splice(0, 0, [0, 1]))
+  expect board.obstacle(0, splice(1, 2, [1, 3])) == :too_long
+  expect not board.try_splice(0, splice(1, 2, [1, 3]))
+  expect board.try_splice(0, splice(1, 2, [1, 2]))
+}
+
+test "the spools share each peg's room" {
+  var board = black_square(1, List.filled(2, Spool { length: 999, darkness: 50 }))
+  expect board.try_splice(0, splice(0, 0, [0, 1]))
+  expect board.obstacle(1, splice(0, 0, [1, 2])) == :peg_full
+  expect not board.try_splice(1, splice(0, 0, [1, 2]))
+  expect board.try_splice(1, splice(0, 0, [2, 3]))
+}
+
+test "a change that only ties is refused, and leaves no trace" {
+  var board = black_square(9, [Spool { length: 999, darkness: 50 }])
+  expect board.try_splice(0, splice(0, 0, [0, 1]))
+  before = copy board
+  expect not board.try_splice(0, splice(0, 2, [3, 2]))
+  expect board == before
+}
+
+test "a section has to meet the rest of the route" {
+  route = [0, 1, 2, 3]
+  expect splice(1, 3, [1, 0, 2]).joins(4, route) and splice(0, 4, []).joins(4, route)
+  expect not splice(1, 3, [0, 2]).joins(4, route) and not splice(1, 3, [1, 0]).joins(4, route)
+  expect not splice(1, 3, [1, 1, 2]).joins(4, route) and not splice(1, 3, [1, 4, 2]).joins(4, route)
+  expect not splice(4, 4, [0, 1]).joins(4, route) and not splice(3, 5, [3, 0]).joins(4, route)
+  expect not splice(0, 4, [2]).joins(4, route)
+}
