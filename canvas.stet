@@ -47,6 +47,11 @@ pub fn Canvas.gain(self, from: Peg, to: Peg, darkness: u8) -> Int {
   gain
 }
 
+// The gain of a stretch from one peg to each of the others.
+pub fn Canvas.gains_from(self, from: Peg, pegs: [Peg], darkness: u8) -> List<Int> {
+  pegs.map(to => @gain(from, to, darkness))
+}
+
 pub table Stroke | sign: Int {
   draw           | 1
   erase          | -1

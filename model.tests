@@ -1,6 +1,8 @@
 // A slow, plain model of what thread does to a picture, written from README.md's words. It shares
 // nothing with the package but its types.
 
+import ./board { Spool }
+import ./extend { Stop }
 import ./pegs { Peg }
 import ./picture { Grid, Picture }
 
@@ -70,4 +72,87 @@ pub fn score(picture: Picture, shades: [u8]) -> Int {
   }
 
   total
+}
+
+pub fn length_of(pegs: [Peg], route: [Int]) -> Int {
+  var length = route.sum(peg => Int(pegs[peg].turn_length))
+  for i in 1..route.size { length += length_between(pegs[route[i - 1]], pegs[route[i]]) }
+  length
+}
+
+// All that a user provides. Its methods judge a list of routes, which has one for each spool.
+pub data Job { picture: Picture, pegs: List<Peg>, spools: List<Spool> }
+
+pub fn Job.preview(self, routes: [List<Int>]) -> List<u8> {
+  windings =
+    List.filled_by(routes.size, i => Winding { route: routes[i], darkness: @spools[i].darkness })
+  preview(@picture.grid, @pegs, windings)
+}
+
+pub fn Job.score(self, routes: [List<Int>]) -> Int { score(@picture, @preview(routes)) }
+
+pub fn Job.pegs_hold(self, routes: [List<Int>]) -> Bool {
+  var turns = List.filled(@pegs.size, 0)
+  for peg in routes.flatten() { turns[peg] += 1 }
+  for number, peg in @pegs {
+    if turns[number] > peg.capacity { return false }
+  }
+
+  true
+}
+
+pub fn Job.spools_last(self, routes: [List<Int>]) -> Bool {
+  for i, route in routes {
+    if length_of(@pegs, route) > @spools[i].length { return false }
+  }
+
+  true
+}
+
+// Every way to lower the score by adding one stretch to a spool's thread, whether or not it fits.
+fn Job.helpful_extensions(self, routes: [List<Int>], spool: Int) -> List<List<List<Int>>> {
+  numbers = List.filled_by(@pegs.size, peg => peg)
+  starts: List<List<Int>> = if routes[spool].is_empty() {
+    numbers.map(peg => [peg])
+  } else {
+    [routes[spool]]
+  }
+
+  var extensions = List<List<List<Int>>>()
+  for start in starts {
+    for peg in numbers {
+      var extended = copy routes
+      extended[spool] = start + [peg]
+      extensions.push(extended)
+    }
+  }
+
+  score_now = @score(routes)
+  extensions.filter(extended => @score(extended) < score_now)
+}
+
+// Why a spool can't go on, or none if it can.
+pub fn Job.stop(self, routes: [List<Int>], spool: Int) -> Stop? {
+  helpful = @helpful_extensions(routes, spool)
+  if helpful.is_empty() { return :nothing_helps }
+  held = helpful.filter(extended => @pegs_hold(extended))
+  if held.is_empty() { return :pegs_full }
+  if held.any(extended => @spools_last(extended)) { none } else { :out_of_thread }
+}
+
+// Adds the best stretch that fits, for one spool after another, until no spool can go on.
+pub fn Job.greedy_routes(self) -> List<List<Int>> {
+  var routes = List.filled(@spools.size, List<Int>())
+  loop {
+    before = copy routes
+    for spool in 0..@spools.size {
+      loop {
+        fitting =
+          @helpful_extensions(routes, spool).filter(each => @pegs_hold(each) and @spools_last(each))
+        routes = fitting.min_by(extended => @score(extended)) else break
+      }
+    }
+
+    if routes == before { return routes }
+  }
 }

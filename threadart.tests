@@ -1,0 +1,130 @@
+import random
+import ./model { Job }
+
+// A small job in which pegs fill up, spools run out, cells turn black and some pegs are off the
+// grid.
+fn random_job(seed: Int) -> Job {
+  var rng = random.new(seed)
+  grid = Grid { columns: 2 + rng.below(4), rows: 2 + rng.below(4), cell_size: 1 + rng.below(5) }
+  cells = grid.columns * grid.rows
+  Job {
+    picture: Picture(
+      grid,
+      List.filled_by(cells, _ => u8(rng.below(4) * rng.below(86))),
+      List.filled_by(cells, _ => u8(rng.below(4))),
+    ),
+    pegs: List.filled_by(2 + rng.below(5), _ => Peg {
+      x: rng.below(grid.columns * grid.cell_size + 5) - 2,
+      y: rng.below(grid.rows * grid.cell_size + 5) - 2,
+      capacity: rng.below(7),
+      turn_length: rng.below(3),
+    }),
+    spools: List.filled_by(1 + rng.below(3), _ => {
+      Spool { length: rng.below(40 * grid.cell_size), darkness: u8(rng.below(256)) }
+    }),
+  }
+}
+
+fn routes_of(planned: Plan) -> List<List<Int>> { planned.windings.map(winding => winding.pegs) }
+
+// Holds a plan to the rules in NOTES.md, going only by its peg sequences.
+fn check_plan(job: Job, planned: Plan) {
+  routes = routes_of(planned)
+  expect routes.size == job.spools.size and job.pegs_hold(routes) and job.spools_last(routes)
+  expect planned.preview == job.preview(routes)
+  expect planned.error == job.score(routes)
+  expect planned.errors.first() == job.score([]) and planned.errors.last() == planned.error
+  for i in 1..planned.errors.size { expect planned.errors[i] < planned.errors[i - 1] }
+
+  for spool, winding in planned.windings {
+    expect winding.pegs.size != 1
+    for i in 1..winding.pegs.size { expect winding.pegs[i] != winding.pegs[i - 1] }
+    expect winding.length == model.length_of(job.pegs, winding.pegs)
+    expect job.stop(routes, spool) == winding.stop
+  }
+}
+
+test "each stretch is the one that trying them all would choose" {
+  var stops = Set<Stop>()
+  for seed in 0..150 {
+    job = random_job(seed)
+    planned = wind(job.picture, job.pegs, job.spools)
+    expect routes_of(planned) == job.greedy_routes()
+    check_plan(job, planned)
+    for winding in planned.windings { stops.add(winding.stop) }
+  }
+
+  expect stops.size == Stop.all.size
+}
+
+// Three rows of three cells, with a peg at each end of each row: 0 and 1 at the top, and so on.
+fn rows(take shades: List<u8>, take importance: List<u8>, capacity: Count, spool: Spool) -> Job {
+  grid = Grid { columns: 3, rows: 3, cell_size: 10 }
+  Job {
+    picture: Picture(
+      grid,
+      shades.flat_map(shade => [shade; 3]),
+      importance.flat_map(weight => [weight; 3]),
+    ),
+    pegs: List.filled_by(6, i => Peg { x: i % 2 * 30, y: i / 2 * 10 + 5, capacity }),
+    spools: [spool],
+  }
+}
+
+fn Job.wound(self) -> Plan { wind(@picture, @pegs, @spools) }
+
+test "a line is found wherever it is, and wound until it's dark enough" {
+  planned = rows([255, 255, 105], [1, 1, 1], 9, Spool { length: 999, darkness: 50 }).wound()
+  expect planned.windings == [Winding { pegs: [4, 5, 4, 5], length: 90, stop: :nothing_helps }]
+  expect planned.errors == [3 * 150 * 150, 3 * 100 * 100, 3 * 50 * 50, 0]
+}
+
+test "importance decides where a short spool goes" {
+  planned = rows([0, 255, 100], [1, 1, 9], 9, Spool { length: 59, darkness: 50 }).wound()
+  expect planned.windings == [Winding { pegs: [4, 5], length: 30, stop: :out_of_thread }]
+}
+
+test "a thread stops when the pegs that it needs are full" {
+  planned = rows([0, 255, 255], [1, 99, 99], 2, Spool { length: 999, darkness: 50 }).wound()
+  expect planned.windings == [Winding { pegs: [0, 1, 0, 1], length: 90, stop: :pegs_full }]
+}
+
+test "a spool with nothing to do is left unused, with the reason" {
+  spool = Spool { length: 999, darkness: 50 }
+  black = rows([0, 0, 0], [1, 1, 1], 9, spool)
+  for (job, stop) in [
+    (rows([255, 255, 255], [1, 1, 1], 9, spool), Stop.nothing_helps),
+    (rows([0, 0, 0], [0, 0, 0], 9, spool), Stop.nothing_helps),
+    (rows([0, 0, 0], [1, 1, 1], 0, spool), Stop.pegs_full),
+    (Job { ..black, spools: [Spool { ..spool, length: 0 }] }, Stop.out_of_thread),
+    (Job { ..black, spools: [Spool { ..spool, darkness: 0 }] }, Stop.nothing_helps),
+    (Job { ..black, pegs: [] }, Stop.nothing_helps),
+    (Job { ..black, pegs: [black.pegs[0], black.pegs[0]] }, Stop.nothing_helps),
+    (Job { ..black, picture: Picture(Grid { columns: 0, rows: 7 }, [], []) }, Stop.nothing_helps),
+  ] {
+    expect job.wound().windings == [Winding { pegs: [], length: 0, stop }]
+    check_plan(job, job.wound())
+  }
+}
+
+test "with no spools, the plan is the bare board" {
+  job = Job { ..random_job(0), spools: [] }
+  check_plan(job, job.wound())
+}
+
+test "any pegs and spools give a plan that keeps the rules" (
+  cell_size: CellSize,
+  shades: [u8; 6],
+  importance: [u8; 6],
+  places: [Peg; 4],
+  spools: [Spool; 2],
+) {
+  grid = Grid { columns: 3, rows: 2, cell_size }
+  job = Job {
+    picture: Picture(grid, copy shades[..], copy importance[..]),
+    pegs: copy places[..],
+    spools: copy spools[..],
+  }
+
+  check_plan(job, job.wound())
+}
