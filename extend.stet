@@ -5,8 +5,8 @@ import ./routes { Splice }
 
 // Why a thread goes no further.
 pub table Stop  | explanation: Str {
-  nothing_helps | "no stretch from here would improve the picture"
-  out_of_thread | "the spool has too little left for any stretch that would help and has room on its pegs"
+  nothing_helps | "no further stretch would improve the picture"
+  out_of_thread | "the spool is too short for any helpful stretch whose pegs have room"
   pegs_full     | "every stretch that would help needs a peg that's full"
 }
 

@@ -16,3 +16,29 @@ pub data Plan {
   error: Int,  // The sum over the cells of importance * (preview - shade)^2.
   errors: List<Int>,  // The bare board's error, and then the error after each accepted change.
 }
+
+const pegs_per_line = 10
+
+// The plan as a sheet to wind from. Each line of pegs begins with the number of its first stretch,
+// to help the reader keep their place.
+pub fn Plan.instructions(self) -> Text {
+  sheets = List.filled_by(@windings.size, i => @windings[i].instructions(i + 1))
+  sheets.join("\n")
+}
+
+fn Winding.instructions(self, spool_number: Int) -> Text {
+  if @pegs.is_empty() {
+    return "Spool {spool_number} isn't used: {@stop.explanation}.\n"
+  }
+
+  stretches = (@pegs.size - 1).with_noun("stretch", "stretches")
+  var sheet = "Spool {spool_number}: {stretches}, length {@length.with_commas()}\n"
+  sheet.add("Tie on at peg {@pegs[0]}, and then wind to:\n")
+  for first in 1..@pegs.size by pegs_per_line {
+    numbers = @pegs[first..].first_items(pegs_per_line).map(peg => "{peg}".pad_start(4))
+    sheet.add("{"{first}".pad_start(6)} | {numbers.join(" ")}\n")
+  }
+
+  sheet.add("Tie off there: {@stop.explanation}.\n")
+  sheet
+}
