@@ -1,0 +1,38 @@
+// Winds a portrait on a 60 cm ring, and saves the picture, the preview and the instructions in the
+// current folder. Lengths are in tenths of a millimeter.
+
+import io
+import threadart { Grid, Peg, Spool }
+import ./portrait { portrait }
+
+const meter = 10_000
+
+fn main() {
+  grid = Grid { columns: 400, rows: 400, cell_size: 15 }
+  picture = portrait(grid)
+  pegs = Peg.ring(240, diameter: 6000, capacity: 60, turn_length: 30)
+
+  // The cells are 1.5 mm wide, so black thread that's 0.15 mm thick hides about 25/255 of one. A
+  // gray thread then fills in the finer shading.
+  spools = [
+    Spool { length: 1000 * meter, darkness: 25 },
+    Spool { length: 1000 * meter, darkness: 12 },
+  ]
+  plan = threadart.wind(picture, pegs, spools)
+
+  io.save("picture.pgm", pgm(grid, picture.shades))
+  io.save("preview.pgm", pgm(grid, plan.preview))
+  io.save("winding.txt", plan.instructions())
+
+  for i, winding in plan.windings {
+    meters = winding.length.ceil_div(meter)
+    Console.print("Spool {i + 1}: {winding.pegs.size} turns, {meters} m, {winding.stop.name}")
+  }
+
+  Console.print("The error fell from {plan.errors[0].with_commas()} to {plan.error.with_commas()}.")
+  Console.print("Saved picture.pgm, preview.pgm and winding.txt.")
+}
+
+fn pgm(grid: Grid, shades: [u8]) -> List<u8> {
+  concat(["P5 {grid.columns} {grid.rows} 255\n", shades])
+}
