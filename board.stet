@@ -52,6 +52,21 @@ pub fn Board.new(picture: Picture, pegs: [Peg], spools: [Spool]) -> Board {
   }
 }
 
+// For each peg, estimates the gain from replacing a spool's visits `start..end` with stretches from
+// `anchors` to that peg. This needs `edit` only to lift the old stretches for a moment.
+pub fn Board.gains_instead_of(
+  edit self,
+  spool: Size,
+  start: Size,
+  end: Size,
+  anchors: [Int],
+) -> List<Int> {
+  claim identical(self, old self)
+
+  thread = @threads[spool]
+  @canvas.gains_instead_of(@pegs, thread.route[start..end], anchors, thread.spool.darkness)
+}
+
 pub type Obstacle = peg_full | too_long
 
 // Says why a splice doesn't fit, if it doesn't. A full peg comes first, as more thread wouldn't

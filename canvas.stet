@@ -52,6 +52,26 @@ pub fn Canvas.gains_from(self, from: Peg, pegs: [Peg], darkness: u8) -> List<Int
   pegs.map(to => @gain(from, to, darkness))
 }
 
+// For each peg, estimates how much the error would fall if a route were erased, and a stretch drawn
+// to that peg from each of `anchors`. It's only exact if those stretches share no cells.
+pub fn Canvas.gains_instead_of(
+  edit self,
+  pegs: [Peg],
+  route: [Int],
+  anchors: [Int],
+  darkness: u8,
+) -> List<Int> {
+  claim identical(self, old self)
+
+  error_before = @error
+  @paint(:erase, pegs, route, darkness)
+  loss = @error - error_before
+  gains = pegs.map(to => anchors.sum(from => @gain(pegs[from], to, darkness)) - loss)
+  @paint(:draw, pegs, route, darkness)
+  prove @cells == old @cells
+  gains
+}
+
 pub table Stroke | sign: Int {
   draw           | 1
   erase          | -1

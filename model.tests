@@ -156,3 +156,23 @@ pub fn Job.greedy_routes(self) -> List<List<Int>> {
     if routes == before { return routes }
   }
 }
+
+// Whether moving one visit to another peg, or dropping it, fits and lowers the score.
+pub fn Job.can_reroute(self, routes: [List<Int>]) -> Bool {
+  score_now = @score(routes)
+  for spool, route in routes {
+    for visit in 0..route.size {
+      for peg in 0..@pegs.size {
+        var changed = copy routes
+        changed[spool][visit] = peg
+        changed[spool].dedup()
+        if changed[spool].size == 1 { changed[spool].clear() }
+        if @pegs_hold(changed) and @spools_last(changed) and @score(changed) < score_now {
+          return true
+        }
+      }
+    }
+  }
+
+  false
+}

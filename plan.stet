@@ -10,11 +10,19 @@ pub data Winding {
   stop: Stop,
 }
 
+// Why rerouting stopped.
+pub table Ending | explanation: Str {
+  settled        | "a whole round found nothing to improve"
+  round_limit    | "it reached the limit on rounds, and more might improve the picture"
+}
+
 pub data Plan {
   windings: List<Winding>,  // One for each spool.
   preview: List<u8>,  // A shade for each cell of the picture.
   error: Int,  // The sum over the cells of importance * (preview - shade)^2.
   errors: List<Int>,  // The bare board's error, and then the error after each accepted change.
+  rounds: Int,  // How many rounds of rerouting were made.
+  ending: Ending,
 }
 
 const pegs_per_line = 10
@@ -23,7 +31,9 @@ const pegs_per_line = 10
 // to help the reader keep their place.
 pub fn Plan.instructions(self) -> Text {
   sheets = List.filled_by(@windings.size, i => @windings[i].instructions(i + 1))
-  sheets.join("\n")
+  footer =
+    "Rerouting stopped after {@rounds.with_noun("round", "rounds")}: {@ending.explanation}.\n"
+  (sheets + [footer]).join("\n")
 }
 
 fn Winding.instructions(self, spool_number: Int) -> Text {

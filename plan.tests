@@ -9,7 +9,8 @@ test "the instructions list every peg, ten to a line, and say why each spool sto
     Winding { pegs: [0, 12345], length: 8, stop: :nothing_helps },
   ]
 
-  expect Plan { windings, preview: [], error: 0, errors: [0] }.instructions() == """
+  plan = Plan { windings, preview: [], error: 0, errors: [0], rounds: 3, ending: :settled }
+  expect plan.instructions() == """
     Spool 1: 11 stretches, length 12,345
     Tie on at peg 7, and then wind to:
          1 |    1   20  300    4    5    6    7    8    9   10
@@ -22,6 +23,8 @@ test "the instructions list every peg, ten to a line, and say why each spool sto
     Tie on at peg 0, and then wind to:
          1 | 12345
     Tie off there: no further stretch would improve the picture.
+
+    Rerouting stopped after 3 rounds: a whole round found nothing to improve.
 
     """
 }

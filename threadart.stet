@@ -7,6 +7,7 @@ import ./extend { extend_threads }
 import ./pegs
 import ./picture
 import ./plan
+import ./reroute { reroute_threads }
 
 pub type Coordinate = pegs.Coordinate
 pub type Distance = pegs.Distance
@@ -22,11 +23,25 @@ pub type PictureError = picture.PictureError
 pub type Plan = plan.Plan
 pub type Winding = plan.Winding
 pub type Stop = extend.Stop
+pub type Ending = plan.Ending
 
 // Works out how to wind the spools, in the order given, so that they look like the picture.
-pub fn wind(picture: Picture, pegs: [Peg], spools: [Spool]) -> Plan {
+//
+// After adding all the stretches that help, it makes up to `max_rounds` rounds of rerouting. Each
+// tries to move every visit to a better peg, and then adds any stretches that now help.
+pub fn wind(picture: Picture, pegs: [Peg], spools: [Spool], max_rounds: Count = 10) -> Plan
+    uses Log {
   var board = Board(picture, pegs, spools)
-  stops = extend_threads(edit board)
+  var stops = extend_threads(edit board)
+  var rounds = 0, ending = Ending.round_limit
+  while rounds < max_rounds and ending is not :settled {
+    error_before = board.canvas.error
+    reroute_threads(edit board)
+    stops = extend_threads(edit board)
+    rounds += 1
+    if board.canvas.error == error_before { ending = :settled }
+  }
+
   Plan {
     windings: List.filled_by(spools.size, i => {
       Winding { pegs: board.threads[i].route, length: board.threads[i].length, stop: stops[i] }
@@ -34,5 +49,7 @@ pub fn wind(picture: Picture, pegs: [Peg], spools: [Spool]) -> Plan {
     preview: board.canvas.shades(),
     error: board.canvas.error,
     errors: board.errors,
+    rounds,
+    ending,
   }
 }

@@ -13,7 +13,7 @@ fn random_job(seed: Int) -> Job {
       List.filled_by(cells, _ => u8(rng.below(4) * rng.below(86))),
       List.filled_by(cells, _ => u8(rng.below(4))),
     ),
-    pegs: List.filled_by(2 + rng.below(5), _ => Peg {
+    pegs: List.filled_by(2 + rng.below(6), _ => Peg {
       x: rng.below(grid.columns * grid.cell_size + 5) - 2,
       y: rng.below(grid.rows * grid.cell_size + 5) - 2,
       capacity: rng.below(7),
@@ -24,6 +24,8 @@ fn random_job(seed: Int) -> Job {
     }),
   }
 }
+
+fn Job.wound(self, max_rounds: Count = 100) -> Plan { wind(@picture, @pegs, @spools, max_rounds) }
 
 fn routes_of(planned: Plan) -> List<List<Int>> { planned.windings.map(winding => winding.pegs) }
 
@@ -48,7 +50,7 @@ test "each stretch is the one that trying them all would choose" {
   var stops = Set<Stop>()
   for seed in 0..150 {
     job = random_job(seed)
-    planned = wind(job.picture, job.pegs, job.spools)
+    planned = job.wound(max_rounds: 0)
     expect routes_of(planned) == job.greedy_routes()
     check_plan(job, planned)
     for winding in planned.windings { stops.add(winding.stop) }
@@ -70,8 +72,6 @@ fn rows(take shades: List<u8>, take importance: List<u8>, capacity: Count, spool
     spools: [spool],
   }
 }
-
-fn Job.wound(self) -> Plan { wind(@picture, @pegs, @spools) }
 
 test "a line is found wherever it is, and wound until it's dark enough" {
   planned = rows([255, 255, 105], [1, 1, 1], 9, Spool { length: 999, darkness: 50 }).wound()
@@ -127,4 +127,52 @@ test "any pegs and spools give a plan that keeps the rules" (
   }
 
   check_plan(job, job.wound())
+}
+
+test "rerouting carries on from the greedy plan, and keeps the rules after every round" {
+  var improved = 0
+  for seed in 0..600 {
+    job = random_job(seed)
+    greedy = job.wound(max_rounds: 0)
+    expect greedy.rounds == 0 and greedy.ending == :round_limit
+
+    var previous = greedy
+    while previous.ending == :round_limit {
+      planned = job.wound(max_rounds: previous.rounds + 1)
+      check_plan(job, planned)
+      expect planned.rounds == previous.rounds + 1
+      expect planned.errors[..previous.errors.size] == previous.errors
+      expect (planned.ending == :settled) == (routes_of(planned) == routes_of(previous))
+      previous = planned
+    }
+
+    expect job.wound(max_rounds: Int.max_value()) == previous
+    improved += Int(previous.error < greedy.error)
+  }
+
+  expect improved >= 30
+}
+
+// There's room for 42 turns at most, and a stretch lays at most 6 on a cell, so none turns black.
+fn faint_job(seed: Int) -> Job {
+  drawn = random_job(seed)
+  shades = drawn.picture.shades.map(shade => 255 - shade % 12)
+  Job {
+    picture: Picture(drawn.picture.grid, shades, drawn.picture.importance),
+    pegs: drawn.pegs,
+    spools: drawn.spools.map(spool => Spool { ..spool, darkness: 1 + spool.darkness % 3 }),
+  }
+}
+
+// The estimate that picks the moves to try can only be too low where thread turns a cell black.
+test "with faint thread, a settled plan has no visit that could be moved or dropped" {
+  var improvable = 0
+  for seed in 0..600 {
+    job = faint_job(seed)
+    planned = job.wound()
+    expect planned.ending == :settled and not job.can_reroute(routes_of(planned))
+    improvable += Int(job.can_reroute(routes_of(job.wound(max_rounds: 0))))
+  }
+
+  expect improvable >= 30
 }

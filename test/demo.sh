@@ -12,5 +12,5 @@ cd "$work"
 [ "$(wc -c < preview.pgm)" -eq 160015 ]
 [ "$(grep -c '^Tie off' winding.txt)" -eq 2 ]
 
-# The thread has to take away at least four fifths of the bare board's error.
-tr -d ,. < printed.txt | awk '/^The error fell/ { good = $7 * 5 < $5 } END { exit !good }'
+# The thread has to take away at least nine tenths of the bare board's error.
+tr -d ,. < printed.txt | awk '/^The error fell/ { good = $7 * 10 < $5 } END { exit !good }'
