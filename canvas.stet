@@ -1,12 +1,13 @@
 // The ink that thread has laid on each cell, and how far that is from the picture.
 
+import parallel
 import ./line
 import ./pegs { Peg }
 import ./picture { Grid, Picture }
 import ./routes { stretch_sum }
 
 // Ink keeps adding up after a cell is black, so that taking a stretch off restores it exactly.
-pub data Cell { ink: i32, wanted: u8, importance: u8 }
+pub data Cell { ink: u32, wanted: u8, importance: u8 }
 
 fn Cell.error(self) -> Int {
   miss = max(255 - Int(@ink), 0) - @wanted
@@ -37,7 +38,7 @@ pub fn Canvas.new(picture: Picture) -> Canvas {
   Canvas { grid: picture.grid, cells, error: cells.sum(cell => cell.error()) }
 }
 
-pub fn Canvas.shades(self) -> List<u8> { @cells.map(cell => u8(max(255 - cell.ink, 0))) }
+pub fn Canvas.shades(self) -> List<u8> { @cells.map(cell => u8(max(255 - Int(cell.ink), 0))) }
 
 // How much the error would fall if this stretch were drawn.
 pub fn Canvas.gain(self, from: Peg, to: Peg, darkness: u8) -> Int {
@@ -49,7 +50,7 @@ pub fn Canvas.gain(self, from: Peg, to: Peg, darkness: u8) -> Int {
 
 // The gain of a stretch from one peg to each of the others.
 pub fn Canvas.gains_from(self, from: Peg, pegs: [Peg], darkness: u8) -> List<Int> {
-  pegs.map(to => @gain(from, to, darkness))
+  parallel.map(pegs, to => @gain(from, to, darkness))
 }
 
 // For each peg, estimates how much the error would fall if a route were erased, and a stretch drawn
@@ -66,7 +67,7 @@ pub fn Canvas.gains_instead_of(
   error_before = @error
   @paint(:erase, pegs, route, darkness)
   loss = @error - error_before
-  gains = pegs.map(to => anchors.sum(from => @gain(pegs[from], to, darkness)) - loss)
+  gains = parallel.map(pegs, to => anchors.sum(from => @gain(pegs[from], to, darkness)) - loss)
   @paint(:draw, pegs, route, darkness)
   prove @cells == old @cells
   gains
@@ -142,7 +143,7 @@ fn Canvas.add_ink(edit self, crossed: [Int], ink: Int) {
     }
 
     before = @cells[at]
-    after = Cell { ..before, ink: i32(before.ink + ink) }
+    after = Cell { ..before, ink: u32(before.ink + ink) }
     @cells[at] = after
     @error += after.error() - before.error()
   }

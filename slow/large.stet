@@ -1,0 +1,18 @@
+// Times a job that's as large as anyone winds by hand: a million cells and 500 pegs on a ring of
+// one meter, with three spools of 4 km. Build it before running it, so that it's optimized.
+
+import threadart { Grid, Peg, Spool }
+import ../demo/portrait { portrait }
+
+fn main() {
+  picture = portrait(Grid { columns: 1000, rows: 1000, cell_size: 10 })
+  pegs = Peg.ring(500, diameter: 10_000, capacity: 80, turn_length: 30)
+  spools = [u8(25), 12, 6].map(darkness => Spool { length: 40_000_000, darkness })
+
+  start = Clock.monotonic()
+  plan = threadart.wind(picture, pegs, spools)
+  turns = plan.windings.sum(winding => winding.pegs.size)
+  Console.print("{turns} turns and {plan.rounds} rounds in {Clock.monotonic() - start}")
+  Console.print("The error fell from {plan.errors[0]} to {plan.error}.")
+  if plan.error * 5 > plan.errors[0] { panic("the thread should remove most of the error") }
+}
