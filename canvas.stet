@@ -21,16 +21,27 @@ fn Cell.gain(self, ink: line.Ink) -> Int {
 }
 
 pub type Canvas { pub readonly grid: Grid, pub readonly cells: List<Cell>, pub readonly error: Int }
+  claim @error >= 0
   claim @error
     == @cells.sum(cell => cell_error(shade_under(cell.ink), cell.wanted, cell.importance))
 
 pub spec fn shade_under(ink: Int) -> Int { max(255 - ink, 0) }
 
 pub spec fn cell_error(shade: Int, wanted: Int, importance: Int) -> Int {
+  claim if importance >= 0 { result >= 0 }
+
   importance * (shade - wanted) * (shade - wanted)
 }
 
+pub spec fn bare_error(picture: Picture) -> Int {
+  range_list(0, picture.shades.size)
+    .sum(i => cell_error(255, picture.shades[i], picture.importance[i]))
+}
+
 pub fn Canvas.new(picture: Picture) -> Canvas {
+  claim result.is_of(picture) and result.error == bare_error(picture)
+  claim every cell in result.cells { cell.ink == 0 }
+
   cells = List.filled_by(picture.shades.size, i => {
     Cell { ink: 0, wanted: picture.shades[i], importance: picture.importance[i] }
   })
@@ -146,6 +157,18 @@ fn Canvas.add_ink(edit self, crossed: [Int], ink: Int) {
     after = Cell { ..before, ink: u32(before.ink + ink) }
     @cells[at] = after
     @error += after.error() - before.error()
+  }
+
+  proof sum_le(
+    @cells,
+    _ => 0,
+    cell => cell_error(shade_under(cell.ink), cell.wanted, cell.importance),
+  )
+}
+
+pub spec fn Canvas.is_of(self, picture: Picture) -> Bool {
+  @grid == picture.grid and @cells.size == picture.shades.size and every i, cell in @cells {
+    cell.wanted == picture.shades[i] and cell.importance == picture.importance[i]
   }
 }
 

@@ -14,9 +14,14 @@ type Next = stretch(Splice) | stop(Stop)
 
 // Winds each spool in turn as far as it will go, and returns why each one stopped.
 pub fn extend_threads(edit board: Board) -> List<Stop> {
+  claim board.is_like(old board) and result.size == board.threads.size
+
   // One spool's ink can make a stretch worthwhile for an earlier one, by blackening a cell that it
   // would have spoiled. So the reasons only count once a whole pass has added nothing.
   loop {
+    invariant board.is_like(old board)
+    decreases board.canvas.error
+
     error_before = board.canvas.error
     var stops = List<Stop>()
     for spool in 0..board.threads.size { stops.push(extend_thread(edit board, spool)) }
@@ -25,7 +30,12 @@ pub fn extend_threads(edit board: Board) -> List<Stop> {
 }
 
 fn extend_thread(edit board: Board, spool: Size) -> Stop {
+  claim board.is_like(old board) and board.canvas.error <= old board.canvas.error
+
   loop {
+    invariant board.is_like(old board) and board.canvas.error <= old board.canvas.error
+    decreases board.canvas.error
+
     match next_stretch(board, spool) {
       :stop(stop) => return stop
       // allow(slow-guard): a splice is checked in time that depends only on its two pegs.

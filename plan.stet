@@ -1,6 +1,11 @@
 // What winding a picture comes to.
 
+import ./board { Spool }
+import ./canvas { bare_error, cell_error, route_ink, shade_under }
 import ./extend { Stop }
+import ./pegs { Peg, thread_needed }
+import ./picture { Picture }
+import ./routes { is_route, visits_to }
 
 // What to do with one spool.
 pub data Winding {
@@ -51,4 +56,46 @@ fn Winding.instructions(self, spool_number: Int) -> Text {
 
   sheet.add("Tie off there: {@stop.explanation}.\n")
   sheet
+}
+
+// What `wind` is proved to give. These are never compiled.
+
+pub spec fn Plan.has_unbroken_threads(self, pegs: [Peg]) -> Bool {
+  every winding in @windings { is_route(pegs.size, winding.pegs) and winding.pegs.size != 1 }
+}
+
+pub spec fn Plan.fits_spools(self, pegs: [Peg], spools: [Spool]) -> Bool {
+  @windings.size == spools.size and every i, winding in @windings {
+    winding.length == thread_needed(pegs, winding.pegs) and winding.length <= spools[i].length
+  }
+}
+
+pub spec fn Plan.fits_pegs(self, pegs: [Peg]) -> Bool {
+  every number, peg in pegs {
+    @windings.sum(winding => visits_to(winding.pegs, number)) <= peg.capacity
+  }
+}
+
+pub spec fn Plan.has_true_preview(self, picture: Picture, pegs: [Peg], spools: [Spool]) -> Bool {
+  @windings.size == spools.size
+    and @preview.size == picture.shades.size
+    and every cell, shade in @preview {
+      shade == shade_under(range_list(0, spools.size).sum(i => {
+        route_ink(picture.grid, pegs, @windings[i].pegs, spools[i].darkness, cell)
+      }))
+    }
+}
+
+pub spec fn Plan.has_true_error(self, picture: Picture) -> Bool {
+  @preview.size == picture.shades.size
+    and @error == range_list(0, @preview.size).sum(cell => {
+      cell_error(@preview[cell], picture.shades[cell], picture.importance[cell])
+    })
+}
+
+pub spec fn Plan.only_improved(self, picture: Picture) -> Bool {
+  @errors.size > 0
+    and @errors[0] == bare_error(picture)
+    and @errors[@errors.size - 1] == @error
+    and every i in 1..@errors.size { @errors[i] < @errors[i - 1] }
 }

@@ -4,6 +4,8 @@ import ./board { Board }
 import ./routes { Splice }
 
 pub fn reroute_threads(edit board: Board) {
+  claim board.is_like(old board)
+
   for spool in 0..board.threads.size {
     // Going backward, the visits that are still to do keep their positions when one is dropped.
     for visit in reverse 0..board.threads[spool].route.size {
@@ -16,6 +18,8 @@ pub fn reroute_threads(edit board: Board) {
 // Tries the pegs that look better than the one that's visited now, best first, until one is
 // accepted.
 fn reroute_visit(edit board: Board, spool: Size, visit: Size) {
+  claim board.is_like(old board)
+
   route = board.threads[spool].route
   (start, end) = (max(visit - 1, 0), min(visit + 2, route.size))
   current = route[visit]

@@ -31,10 +31,22 @@ pub type Ending = plan.Ending
 // tries to move every visit to a better peg, and then adds any stretches that now help.
 pub fn wind(picture: Picture, pegs: [Peg], spools: [Spool], max_rounds: Count = 10) -> Plan
     uses Log {
+  claim result.windings.size == spools.size
+  claim result.has_unbroken_threads(pegs)
+    and result.fits_spools(pegs, spools)
+    and result.fits_pegs(pegs)
+  claim result.has_true_preview(picture, pegs, spools) and result.has_true_error(picture)
+  claim result.only_improved(picture)
+  claim result.rounds <= max_rounds and (result.ending is :settled or result.rounds == max_rounds)
+
   var board = Board(picture, pegs, spools)
+  spec bare = board
   var stops = extend_threads(edit board)
   var rounds = 0, ending = Ending.round_limit
   while rounds < max_rounds and ending is not :settled {
+    invariant board.is_like(bare) and stops.size == spools.size and rounds <= max_rounds
+    decreases max_rounds - rounds
+
     error_before = board.canvas.error
     reroute_threads(edit board)
     stops = extend_threads(edit board)
