@@ -21,6 +21,7 @@ fn Cell.gain(self, ink: line.Ink) -> Int {
 }
 
 pub type Canvas { pub readonly grid: Grid, pub readonly cells: List<Cell>, pub readonly error: Int }
+  claim @cells.size == @grid.columns * @grid.rows
   claim @error >= 0
   claim @error
     == @cells.sum(cell => cell_error(shade_under(cell.ink), cell.wanted, cell.importance))
@@ -53,6 +54,8 @@ pub fn Canvas.shades(self) -> List<u8> { @cells.map(cell => u8(max(255 - Int(cel
 
 // How much the error would fall if this stretch were drawn.
 pub fn Canvas.gain(self, from: Peg, to: Peg, darkness: u8) -> Int {
+  claim never panics
+
   ink = line.ink_per_cell(from, to, darkness)
   var gain = 0
   line.each_cell(@grid, from, to, at => { gain += @cells[at].gain(ink) })
@@ -78,7 +81,11 @@ pub fn Canvas.gains_instead_of(
   error_before = @error
   @paint(:erase, pegs, route, darkness)
   loss = @error - error_before
-  gains = parallel.map(pegs, to => anchors.sum(from => @gain(pegs[from], to, darkness)) - loss)
+  var gains = List.filled(pegs.size, -loss)
+  for from in anchors {
+    for to, gain in @gains_from(pegs[from], pegs, darkness) { gains[to] += gain }
+  }
+
   @paint(:draw, pegs, route, darkness)
   prove @cells == old @cells
   gains
@@ -194,5 +201,6 @@ pub spec fn stretch_ink(
 ) -> Int {
   a = pegs.get(from) else return 0
   b = pegs.get(to) else return 0
-  line.ink_per_cell(a, b, darkness) * line.cells(grid, a, b).count(at => at == cell)
+  (crossed, ink) = line.known_mark(grid, a, b, darkness) else return 0
+  ink * crossed.count(at => at == cell)
 }

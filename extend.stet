@@ -14,6 +14,7 @@ type Next = stretch(Splice) | stop(Stop)
 
 // Winds each spool in turn as far as it will go, and returns why each one stopped.
 pub fn extend_threads(edit board: Board) -> List<Stop> {
+  claim terminates
   claim board.is_like(old board) and result.size == board.threads.size
 
   // One spool's ink can make a stretch worthwhile for an earlier one, by blackening a cell that it
@@ -30,6 +31,7 @@ pub fn extend_threads(edit board: Board) -> List<Stop> {
 }
 
 fn extend_thread(edit board: Board, spool: Size) -> Stop {
+  claim terminates
   claim board.is_like(old board) and board.canvas.error <= old board.canvas.error
 
   loop {

@@ -32,11 +32,11 @@ fn agrees_with_model(grid: Grid, from: Peg, to: Peg, darkness: u8) -> Bool {
     and ink_per_cell(from, to, darkness) == model.ink_between(from, to, darkness)
 }
 
-type Side = Int where 0 <= it <= 9
+type SmallSide = Int where 0 <= it <= 9
 
 test "a stretch between any two pegs agrees with the model" (
-  columns: Side,
-  rows: Side,
+  columns: SmallSide,
+  rows: SmallSide,
   cell_size: CellSize,
   from: Peg,
   to: Peg,

@@ -1,12 +1,14 @@
 // The picture to imitate, as a grid of square cells that lies on the board.
 
+// No peg can stand farther out than these, and the number of cells fits in 64 bits.
+pub type Side = Int where 0 <= it <= 1_000_000_000
 pub type CellSize = Int where 1 <= it <= 1_000_000_000
 
 // Says which cell lies where. Cell 0 has its top left corner at (0, 0), and the rest follow a row
 // at a time.
 pub data Grid {
-  columns: Size,
-  rows: Size,
+  columns: Side,
+  rows: Side,
   cell_size: CellSize = 1,  // The side of a cell, in the unit of the pegs' positions.
 }
 
@@ -37,9 +39,7 @@ pub fn Picture.new(grid: Grid, take shades: List<u8>, take importance: List<u8>)
     result.grid == grid and result.shades == old shades and result.importance == old importance
   }
 
-  if grid.columns.checked_mul(grid.rows) != shades.size {
-    fail PictureError.wrong_shade_count(shades.size)
-  }
+  if grid.columns * grid.rows != shades.size { fail PictureError.wrong_shade_count(shades.size) }
 
   if importance.size != shades.size { fail PictureError.wrong_importance_count(importance.size) }
   Picture { grid, shades, importance }

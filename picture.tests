@@ -5,8 +5,9 @@ test "a picture needs a shade and an importance for each cell" {
   expect Picture(grid, [0, 9], [1, 2, 3]) fails :wrong_importance_count(3)
 }
 
-test "a grid whose cells can't be counted is refused" {
-  expect Picture(Grid { columns: 1 << 32, rows: 1 << 32 }, [], []) fails :wrong_shade_count(0)
+test "the largest grid's cells can be counted" {
+  largest = Grid { columns: 1_000_000_000, rows: 1_000_000_000 }
+  expect Picture(largest, [], []) fails :wrong_shade_count(0)
 }
 
 test "a refusal says what's wrong" {

@@ -15,6 +15,7 @@ pub type Count = pegs.Count
 pub type Peg = pegs.Peg
 pub type Spool = board.Spool
 
+pub type Side = picture.Side
 pub type CellSize = picture.CellSize
 pub type Grid = picture.Grid
 pub type Picture = picture.Picture
@@ -31,6 +32,7 @@ pub type Ending = plan.Ending
 // tries to move every visit to a better peg, and then adds any stretches that now help.
 pub fn wind(picture: Picture, pegs: [Peg], spools: [Spool], max_rounds: Count = 10) -> Plan
     uses Log {
+  claim terminates
   claim result.windings.size == spools.size
   claim result.has_unbroken_threads(pegs)
     and result.fits_spools(pegs, spools)
