@@ -104,7 +104,6 @@ pub fn Canvas.paint(edit self, stroke: Stroke, pegs: [Peg], route: [Int], darkne
   }
 
   for next in 1..route.size {
-    invariant @is_like(old self)
     invariant every i, cell in old @cells {
       @cells[i].ink
         == cell.ink
@@ -155,7 +154,6 @@ fn Canvas.add_ink(edit self, crossed: [Int], ink: Int) {
   for done, at in crossed {
     invariant @error
       == @cells.sum(cell => cell_error(shade_under(cell.ink), cell.wanted, cell.importance))
-    invariant @is_like(old self)
     invariant every i, cell in old @cells {
       @cells[i].ink == cell.ink + ink * crossed[..done].count(each => each == i)
     }
@@ -165,12 +163,6 @@ fn Canvas.add_ink(edit self, crossed: [Int], ink: Int) {
     @cells[at] = after
     @error += after.error() - before.error()
   }
-
-  proof sum_le(
-    @cells,
-    _ => 0,
-    cell => cell_error(shade_under(cell.ink), cell.wanted, cell.importance),
-  )
 }
 
 pub spec fn Canvas.is_of(self, picture: Picture) -> Bool {

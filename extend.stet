@@ -35,7 +35,6 @@ fn extend_thread(edit board: Board, spool: Size) -> Stop {
   claim board.is_like(old board) and board.canvas.error <= old board.canvas.error
 
   loop {
-    invariant board.is_like(old board) and board.canvas.error <= old board.canvas.error
     decreases board.canvas.error
 
     match next_stretch(board, spool) {

@@ -18,7 +18,6 @@ pub fn ink_per_cell(from: Peg, to: Peg, darkness: u8) -> Ink {
   longer_side = max((to.x - from.x).abs(), (to.y - from.y).abs())
   if longer_side == 0 { return 0 }
   prove span(from, to) <= 2 * longer_side
-  prove Int(darkness) * span(from, to) <= 510 * longer_side
   (Int(darkness) * span(from, to) + longer_side / 2) / longer_side
 }
 
@@ -59,6 +58,8 @@ pub inline fn each_cell(grid: Grid, from: Peg, to: Peg, visit: fn(Int)) {
   fraction_step = slope.floor_mod(whole)
 
   var lane = position.floor_div(whole), fraction = position.floor_mod(whole)
+
+  // Nothing overflows, since the lane moves by at most 2 in each of at most a billion steps.
   prove -whole <= slope <= whole
   prove -1 <= lane_step <= 1
   prove whole >= 2 and lane.abs() <= 1 << 62

@@ -76,8 +76,6 @@ pub fn route_length(pegs: [Peg], route: [Int]) -> Int {
 
   var length = 0
   for i, peg in route {
-    invariant length == thread_needed(pegs, route[..i])
-
     length += pegs[peg].turn_length
     if i > 0 { length += span(pegs[route[i - 1]], pegs[peg]) }
   }

@@ -83,5 +83,7 @@ pub proof fn stretch_sum_splice(route: [Int], splice: Splice, amount: fn(Int, In
   stretch_sum_join(head, removed, amount)
   stretch_sum_join(head + removed, tail, amount)
   stretch_sum_join(head, splice.section, amount)
+
+  // The stretches that join each section to the head and the tail are the same, so they cancel.
   stretch_sum_join(head + splice.section, tail, amount)
 }
