@@ -28,6 +28,9 @@ pub fn Peg.ring(
   capacity: Count,
   turn_length: Distance = 0,
 ) -> List<Peg> {
+  claim result.size == count
+  claim every peg in result { peg.capacity == capacity and peg.turn_length == turn_length }
+
   radius = F64(diameter) / 2.0
   List.filled_by(count, number => {
     angle = tau * F64(number) / F64(count)
