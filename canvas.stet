@@ -58,7 +58,14 @@ pub fn Canvas.gain(self, from: Peg, to: Peg, darkness: u8) -> Int {
 
   ink = line.ink_per_cell(from, to, darkness)
   var gain = 0
-  line.each_cell(@grid, from, to, at => { gain += @cells[at].gain(ink) })
+  walk = line.Walk(@grid, from, to)
+  for at in walk {
+    invariant _rest.grid == @grid
+    invariant gain.abs() <= (walk.steps_left() - _rest.steps_left()) << 26
+
+    gain += @cells[at].gain(ink)
+  }
+
   gain
 }
 
@@ -193,6 +200,5 @@ pub spec fn stretch_ink(
 ) -> Int {
   a = pegs.get(from) else return 0
   b = pegs.get(to) else return 0
-  (crossed, ink) = line.known_mark(grid, a, b, darkness) else return 0
-  ink * crossed.count(at => at == cell)
+  if line.darkens(grid, a, b, cell) { line.ink_per_cell(a, b, darkness) } else { 0 }
 }

@@ -15,78 +15,286 @@ pub type Ink = Int where 0 <= it <= 2 * 255
 pub fn ink_per_cell(from: Peg, to: Peg, darkness: u8) -> Ink {
   claim never panics
 
+  // It's the whole number nearest to `darkness * span / side`, and a half rounds up.
+  spec side = max((to.x - from.x).abs(), (to.y - from.y).abs())
+  claim if side == 0 {
+    result == 0
+  } else {
+    -side < 2 * (result * side - darkness * span(from, to)) <= side
+  }
+
   longer_side = max((to.x - from.x).abs(), (to.y - from.y).abs())
   if longer_side == 0 { return 0 }
   prove span(from, to) <= 2 * longer_side
   (Int(darkness) * span(from, to) + longer_side / 2) / longer_side
 }
 
+// Whether a stretch darkens a cell. This is README.md's rule, and shares no code with `Walk`.
+pub spec fn darkens(grid: Grid, from: Peg, to: Peg, cell: Int) -> Bool {
+  opaque
+
+  if grid.columns == 0 or not (0 <= cell < grid.columns * grid.rows) { return false }
+  (column, row) = (cell % grid.columns, cell / grid.columns)
+  if (to.x - from.x).abs() >= (to.y - from.y).abs() {
+    crosses_middle(from.x, from.y, to.x, to.y, column, row, grid.cell_size)
+      or crosses_middle(to.x, to.y, from.x, from.y, column, row, grid.cell_size)
+  } else {
+    crosses_middle(from.y, from.x, to.y, to.x, row, column, grid.cell_size)
+      or crosses_middle(to.y, to.x, from.y, from.x, row, column, grid.cell_size)
+  }
+}
+
+// Whether a stretch that runs right from (x0, y0) to (x1, y1) crosses the middle of a column within
+// the given row.
+spec fn crosses_middle(
+  x0: Int,
+  y0: Int,
+  x1: Int,
+  y1: Int,
+  column: Int,
+  row: Int,
+  size: Int,
+) -> Bool {
+  twice_middle = (2 * column + 1) * size
+
+  // The crossing's y is `height / scale`.
+  scale = 2 * (x1 - x0)
+  height = (2 * x1 - twice_middle) * y0 + (twice_middle - 2 * x0) * y1
+  2 * x0 <= twice_middle < 2 * x1 and row * size * scale <= height < (row + 1) * size * scale
+}
+
 pub fn cells(grid: Grid, from: Peg, to: Peg) -> List<Int> {
   claim never panics
+  claim every cell in result { 0 <= cell < grid.columns * grid.rows }
+  claim every cell: Int {
+    result.count(at => at == cell) == Int(darkens(grid, from, to, cell))
+  }
 
   var found = List<Int>()
-  each_cell(grid, from, to, cell => found.push(cell))
+  for at in Walk(grid, from, to) {
+    invariant _rest.grid == grid
+    invariant every cell in found { 0 <= cell < grid.columns * grid.rows }
+    invariant every cell: Int {
+      found.count(each => each == cell) + Int(_rest.will_visit(cell))
+        == Int(darkens(grid, from, to, cell))
+    }
+
+    decreases _rest.steps_left()
+
+    found.push(at)
+  }
+
   found
 }
 
-// Only claims call this. To a proof it's none if either call doesn't return, as when memory runs
-// out, which lets a claim add it up over a route.
-pub fn known_mark(grid: Grid, from: Peg, to: Peg, darkness: u8) -> (List<Int>, Int)? {
-  (cells(grid, from, to), ink_per_cell(from, to, darkness))
+// Visits each cell that a stretch darkens, once. Parts that are off the grid darken nothing.
+//
+// It takes a step for each column, or for each row if the stretch is tall. The stretch's position
+// across, in cells, is `lane + fraction / whole`.
+pub type Walk {
+  pub readonly grid: Grid,
+  is_wide: Bool,
+  step: Side = 0,
+  end: Side = 0,
+  whole: Int = 1,
+  lane: Int = 0,
+  fraction: Int = 0,
+  lane_step: Int = 0,
+  fraction_step: Int = 0,
+}
+  where step <= end <= if is_wide { grid.columns } else { grid.rows },
+    0 <= fraction < whole <= 1 << 62,
+    0 <= fraction_step < whole,
+    // Nothing overflows, since the lane moves by at most 2 in each of at most a billion steps.
+    -1 <= lane_step <= 1,
+    -(1 << 62) - 2 * step <= lane <= (1 << 62) + 2 * step
+
+// Where a stretch starts and ends in one of the grid's two directions.
+data Axis { start: Coordinate, end: Coordinate }
+
+fn Axis.reversed(self) -> Axis { Axis { start: @end, end: @start } }
+
+pub fn Walk.new(grid: Grid, from: Peg, to: Peg) -> Walk {
+  claim never panics
+  claim result.grid == grid
+  claim every cell: Int { result.will_visit(cell) == darkens(grid, from, to, cell) }
+
+  x = Axis { start: from.x, end: to.x }
+  y = Axis { start: from.y, end: to.y }
+  is_wide = (to.x - from.x).abs() >= (to.y - from.y).abs()
+  (along, across) = if is_wide { (x, y) } else { (y, x) }
+  if along.start <= along.end {
+    walk_forward(grid, is_wide, along, across)
+  } else {
+    walk_forward(grid, is_wide, along.reversed(), across.reversed())
+  }
 }
 
-// One of the grid's two directions, and where a stretch starts and ends in it.
-data Axis { start: Coordinate, end: Coordinate, cell_count: Side, stride: Side }
+fn walk_forward(grid: Grid, is_wide: Bool, along: Axis, across: Axis) -> Walk {
+  proved require (across.end - across.start).abs() <= along.end - along.start
+  claim never panics
+  claim result.grid == grid and result.is_wide == is_wide
+  claim every step in 0..if is_wide { grid.columns } else { grid.rows } {
+    every lane: Int {
+      result.will_cross(step, lane) == crosses_middle(
+        along.start, across.start, along.end, across.end, step, lane, grid.cell_size,
+      )
+    }
+  }
 
-// Visits each cell that the stretch darkens, once. Parts that are off the grid darken nothing.
-pub inline fn each_cell(grid: Grid, from: Peg, to: Peg, visit: fn(Int)) {
-  (along, across) = axes(grid, from, to)
-  if along.start == along.end { return }
-
+  step_count = if is_wide { grid.columns } else { grid.rows }
   first = max(first_middle_from(along.start, grid.cell_size), 0)
-  end = min(first_middle_from(along.end, grid.cell_size), along.cell_count)
-  if first >= end { return }
+  end = min(first_middle_from(along.end, grid.cell_size), step_count)
+  if first >= end { return Walk { grid, is_wide } }
 
-  // The stretch's position across, in cells, is `lane + fraction / whole`. Lengths are doubled, so
-  // that a cell's middle is a whole number.
+  // Lengths are doubled, so that a cell's middle is a whole number.
   run = along.end - along.start
   rise = across.end - across.start
   whole = 2 * run * grid.cell_size
   position = 2 * across.start * run + ((2 * first + 1) * grid.cell_size - 2 * along.start) * rise
   slope = 2 * rise * grid.cell_size
-  lane_step = slope.floor_div(whole)
-  fraction_step = slope.floor_mod(whole)
 
-  var lane = position.floor_div(whole), fraction = position.floor_mod(whole)
-
-  // Nothing overflows, since the lane moves by at most 2 in each of at most a billion steps.
   prove -whole <= slope <= whole
-  prove -1 <= lane_step <= 1
-  prove whole >= 2 and lane.abs() <= 1 << 62
-  prove end <= 1 << 31
-  for step in first..end {
-    invariant -(1 << 62) - 2 * step <= lane <= (1 << 62) + 2 * step
-
-    if 0 <= lane < across.cell_count { visit(step * along.stride + lane * across.stride) }
-    fraction += fraction_step
-    carry = Int(fraction >= whole)
-    fraction -= carry * whole
-    lane += lane_step + carry
+  prove whole >= 2
+  prove position.abs() <= 1 << 63
+  prove position.floor_div(whole).abs() <= 1 << 62
+  walk = Walk {
+    grid,
+    is_wide,
+    step: first,
+    end,
+    whole,
+    lane: position.floor_div(whole),
+    fraction: position.floor_mod(whole),
+    lane_step: slope.floor_div(whole),
+    fraction_step: slope.floor_mod(whole),
   }
-}
 
-// Returns the direction in which the stretch is longer, and then the other, with the stretch turned
-// to run forward along the first.
-fn axes(grid: Grid, from: Peg, to: Peg) -> (Axis, Axis) {
-  x = Axis { start: from.x, end: to.x, cell_count: grid.columns, stride: 1 }
-  y = Axis { start: from.y, end: to.y, cell_count: grid.rows, stride: grid.columns }
-  (along, across) = if (to.x - from.x).abs() >= (to.y - from.y).abs() { (x, y) } else { (y, x) }
-  if along.start <= along.end { (along, across) } else { (along.reversed(), across.reversed()) }
-}
+  prove walk.lane * walk.whole + walk.fraction == position
+  prove walk.lane_step * walk.whole + walk.fraction_step == slope
+  prove every step in 0..step_count {
+    every lane: Int {
+      walk.will_cross(step, lane) == crosses_middle(
+        along.start, across.start, along.end, across.end, step, lane, grid.cell_size,
+      )
+    }
+  } by {
+    spec twice_middle = (2 * step + 1) * grid.cell_size
+    prove position + (step - first) * slope
+      == (2 * along.end - twice_middle) * across.start
+        + (twice_middle - 2 * along.start) * across.end
+    prove (first <= step < end) == (2 * along.start <= twice_middle < 2 * along.end)
+    prove walk.position_at(step) == position + (step - first) * slope
+    prove lane * whole == lane * grid.cell_size * (2 * (along.end - along.start))
+    prove (lane + 1) * whole == (lane + 1) * grid.cell_size * (2 * (along.end - along.start))
+  }
 
-fn Axis.reversed(self) -> Axis { Axis { ..self, start: @end, end: @start } }
+  walk
+}
 
 // The first column or row whose middle isn't before `position`.
 fn first_middle_from(position: Coordinate, cell_size: CellSize) -> Int {
+  claim every number: Int {
+    (result <= number) == (2 * position <= (2 * number + 1) * cell_size)
+  }
+
   (2 * position - cell_size).ceil_div(2 * cell_size)
+}
+
+pub Walk is Iterator {
+  inline fn next(edit self) -> Int? {
+    claim never panics
+    claim terminates
+    claim @grid == old @grid
+    claim if result is some(at) {
+      0 <= at < @grid.columns * @grid.rows
+        and (old self).will_visit(at)
+        and @steps_left() < (old self).steps_left()
+    }
+
+    claim every cell: Int {
+      @will_visit(cell) == ((old self).will_visit(cell) and result != cell)
+    }
+
+    claim if result is none {
+      every cell: Int { not (old self).will_visit(cell) }
+    }
+
+    while @step < @end {
+      invariant @grid == old @grid and @steps_left() <= (old self).steps_left()
+      invariant every cell: Int { @will_visit(cell) == (old self).will_visit(cell) }
+      decreases @steps_left()
+
+      (step, lane) = (@step, @lane)
+      spec before = self
+      proof one_cell_per_step(before)
+      @advance()
+      if 0 <= lane < @lane_count() { return @cell_at(step, lane) }
+    }
+
+    none
+  }
+}
+
+inline fn Walk.lane_count(self) -> Side {
+  if @is_wide { @grid.rows } else { @grid.columns }
+}
+
+inline fn Walk.cell_at(self, step: Side, lane: Side) -> Int {
+  (step_stride, lane_stride) = if @is_wide { (1, @grid.columns) } else { (@grid.columns, 1) }
+  step * step_stride + lane * lane_stride
+}
+
+proof fn one_cell_per_step(walk: Walk) {
+  require walk.step < walk.end
+  claim every cell: Int {
+    (walk.will_visit(cell) and walk.place_of(cell).0 == walk.step)
+      == (0 <= walk.lane < walk.lane_count() and cell == walk.cell_at(walk.step, walk.lane))
+  }
+}
+
+inline fn Walk.advance(edit self) {
+  require @step < @end
+  claim never panics
+  claim @grid == old @grid
+    and @is_wide == old @is_wide
+    and @end == old @end
+    and @step == old @step + 1
+  claim every step: Int {
+    every lane: Int {
+      @will_cross(step, lane) == ((old self).will_cross(step, lane) and step != old @step)
+    }
+  }
+
+  fraction = @fraction + @fraction_step
+  carry = Int(fraction >= @whole)
+  @fraction = fraction - carry * @whole
+  @lane += @lane_step + carry
+  @step += 1
+}
+
+pub spec fn Walk.steps_left(self) -> Int { @end - @step }
+
+pub spec fn Walk.will_visit(self, cell: Int) -> Bool {
+  opaque
+
+  (step, lane) = @place_of(cell)
+  0 <= cell < @grid.columns * @grid.rows and @will_cross(step, lane)
+}
+
+// A cell's step and lane.
+spec fn Walk.place_of(self, cell: Int) -> (Int, Int) {
+  if @grid.columns == 0 { return (0, 0) }
+  (column, row) = (cell % @grid.columns, cell / @grid.columns)
+  if @is_wide { (column, row) } else { (row, column) }
+}
+
+spec fn Walk.will_cross(self, step: Int, lane: Int) -> Bool {
+  opaque
+
+  @step <= step < @end and lane * @whole <= @position_at(step) < (lane + 1) * @whole
+}
+
+spec fn Walk.position_at(self, step: Int) -> Int {
+  @lane * @whole + @fraction + (step - @step) * (@lane_step * @whole + @fraction_step)
 }

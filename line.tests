@@ -1,3 +1,4 @@
+import random
 import ./model
 import ./pegs { Coordinate }
 import ./picture { CellSize }
@@ -60,4 +61,22 @@ test "the farthest pegs and the largest cells don't overflow" {
   for from in places {
     for to in places { expect agrees_with_model(grid, from, to, 255) }
   }
+}
+
+test "stretches across a grid of a real picture's size agree with the model" {
+  var rng = random.new(each(0..12))
+  grid = Grid { columns: 400, rows: 300, cell_size: 1 + rng.below(30) }
+  size = grid.cell_size
+  inside = peg_at(rng.below(400 * size), rng.below(300 * size))
+  anywhere = peg_at(rng.below(600 * size) - 100 * size, rng.below(500 * size) - 100 * size)
+  expect not cells(grid, inside, anywhere).is_empty()
+  expect agrees_with_model(grid, inside, anywhere, 25)
+}
+
+test "a stretch doesn't drift over a hundred thousand steps on the largest grid" {
+  far = 1_000_000_000
+  grid = Grid { columns: far, rows: far }
+  (from, to) = (peg_at(far - 100_000, far - 77_777), peg_at(far, far))
+  found = cells(grid, from, to)
+  expect found.size == 100_000 and found.all(cell => model.darkens(grid, from, to, cell))
 }
