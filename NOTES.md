@@ -19,7 +19,7 @@
 - Among equally helpful stretches, the one with the lowest peg numbers wins. A change that leaves the error as it was is refused.
 - A spool that has stopped goes on again if a later spool, or rerouting, makes another stretch worthwhile.
 - A spool is `:out_of_thread` if more thread alone would let it go on, and `:pegs_full` if every helpful stretch needs a full peg, however much thread is left.
-- Rerouting moves one visit to another peg or drops it, and may leave a spool unused. It never adds a visit in the middle.
+- Rerouting moves one visit to another peg or drops it, and may leave a spool unused. It takes the most helpful move that fits, and never adds a visit in the middle.
 - A stretch that ends exactly on the middle of a column or row darkens it at its left or top end, and not at the other. One that crosses on the border of two cells darkens the lower or the right one.
 - Pegs are points: a stretch may pass over other pegs, and two pegs may stand in the same place.
 - An empty picture, or too few pegs or spools, gives a plan with nothing to wind, and isn't an error.

@@ -60,7 +60,7 @@ Every plan that `wind` returns keeps these rules.
 ## What's only tested
 The proofs would allow a plan that winds nothing. The rest is tested, mostly on small random jobs against a slow model that tries everything.
 - Each added stretch is the most helpful one that fits, and each spool's `stop` is true of the finished plan.
-- Rerouting improves plans, and `:settled` means that its last round changed nothing. If the thread is too faint to turn any cell black, no single visit in a settled plan could be usefully moved or dropped. Otherwise it may miss a move, and no plan is promised to be the best possible.
+- Rerouting improves plans, and `:settled` means that its last round changed nothing. No single visit in a settled plan could be usefully moved or dropped, but no plan is promised to be the best possible.
 - `Peg.ring`, the sheet of instructions, and that `wind` doesn't panic.
 
 A number outside its type's range, such as a negative capacity, is checked at run time and panics. Test numbers from outside first, with `Count.of`, `Coordinate.of`, `Distance.of`, `Side.of` or `CellSize.of`.

@@ -52,7 +52,7 @@ pub fn Board.new(picture: Picture, pegs: [Peg], spools: [Spool]) -> Board {
   }
 }
 
-// For each peg, estimates the gain from replacing a spool's visits `start..end` with stretches from
+// For each peg, works out the gain from replacing a spool's visits `start..end` with stretches from
 // `anchors` to that peg. This needs `edit` only to lift the old stretches for a moment.
 pub fn Board.gains_instead_of(
   edit self,

@@ -9,13 +9,16 @@ import ./routes { stretch_sum }
 // Ink keeps adding up after a cell is black, so that taking a stretch off restores it exactly.
 pub data Cell { ink: u32, wanted: u8, importance: u8 }
 
+fn Cell.shade(self) -> Int { max(255 - Int(@ink), 0) }
+
 fn Cell.error(self) -> Int {
-  miss = max(255 - Int(@ink), 0) - @wanted
+  miss = @shade() - @wanted
   miss * miss * @importance
 }
 
-fn Cell.gain(self, ink: line.Ink) -> Int {
-  shade = max(255 - Int(@ink), 0)
+// How much the cell's error would fall if it got `ink`, after it had first got `earlier_ink`.
+fn Cell.gain(self, ink: line.Ink, earlier_ink: line.Ink = 0) -> Int {
+  shade = max(255 - Int(@ink) - earlier_ink, 0)
   darker = max(shade - ink, 0)
   (shade - darker) * (shade + darker - 2 * Int(@wanted)) * @importance
 }
@@ -50,7 +53,7 @@ pub fn Canvas.new(picture: Picture) -> Canvas {
   Canvas { grid: picture.grid, cells, error: cells.sum(cell => cell.error()) }
 }
 
-pub fn Canvas.shades(self) -> List<u8> { @cells.map(cell => u8(max(255 - Int(cell.ink), 0))) }
+pub fn Canvas.shades(self) -> List<u8> { @cells.map(cell => u8(cell.shade())) }
 
 // How much the error would fall if this stretch were drawn.
 pub fn Canvas.gain(self, from: Peg, to: Peg, darkness: u8) -> Int {
@@ -74,8 +77,36 @@ pub fn Canvas.gains_from(self, from: Peg, pegs: [Peg], darkness: u8) -> List<Int
   parallel.map(pegs, to => @gain(from, to, darkness))
 }
 
-// For each peg, estimates how much the error would fall if a route were erased, and a stretch drawn
-// to that peg from each of `anchors`. It's only exact if those stretches share no cells.
+// How much the error would fall if two stretches were drawn, which meet at `via`.
+fn Canvas.gain_via(self, from: Peg, via: Peg, to: Peg, darkness: u8) -> Int {
+  claim never panics
+
+  first = line.Walk(@grid, from, via)
+  first_ink = line.ink_per_cell(from, via, darkness)
+  ink = line.ink_per_cell(via, to, darkness)
+
+  // In a cell that they share, the second stretch doesn't gain what it would alone.
+  var correction = 0
+  walk = line.Walk.near_bend(@grid, from, via, to)
+  for at in walk {
+    invariant _rest.grid == @grid
+    invariant correction.abs() <= (walk.steps_left() - _rest.steps_left()) << 27
+
+    if first.has(at) {
+      correction += @cells[at].gain(ink, first_ink) - @cells[at].gain(ink)
+    }
+  }
+
+  @gain(from, via, darkness) + @gain(via, to, darkness) + correction
+}
+
+// The gain of going from one peg to another by way of each of the pegs.
+fn Canvas.gains_between(self, from: Peg, to: Peg, pegs: [Peg], darkness: u8) -> List<Int> {
+  parallel.map(pegs, via => @gain_via(from, via, to, darkness))
+}
+
+// For each peg, how much the error would fall if a route were erased, and a stretch drawn to that
+// peg from each of the one or two `anchors`.
 pub fn Canvas.gains_instead_of(
   edit self,
   pegs: [Peg],
@@ -88,14 +119,15 @@ pub fn Canvas.gains_instead_of(
   error_before = @error
   @paint(:erase, pegs, route, darkness)
   loss = @error - error_before
-  var gains = List.filled(pegs.size, -loss)
-  for from in anchors {
-    for to, gain in @gains_from(pegs[from], pegs, darkness) { gains[to] += gain }
+  gains = if anchors is [from, to] {
+    @gains_between(pegs[from], pegs[to], pegs, darkness)
+  } else {
+    @gains_from(pegs[anchors[0]], pegs, darkness)
   }
 
   @paint(:draw, pegs, route, darkness)
   prove @cells == old @cells
-  gains
+  gains.map(gain => gain - loss)
 }
 
 pub table Stroke | sign: Int {

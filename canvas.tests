@@ -1,3 +1,4 @@
+import random
 import ./model { Winding }
 
 const grid = Grid { columns: 2, rows: 2, cell_size: 10 }
@@ -48,4 +49,36 @@ test "the shades, the error and a stretch's gain agree with the model" (
   after = model.preview(grid, corners, [drawn, Winding { route: [from, to], darkness }])
   expect canvas.gain(corners[from], corners[to], darkness)
     == canvas.error - model.score(picture, after)
+}
+
+test "the gain of two stretches agrees with the model, even where they share cells" (
+  shades: [u8; 4],
+  importance: [u8; 4],
+  darkness: u8,
+) {
+  picture = Picture(grid, copy shades[..], copy importance[..])
+  var canvas = Canvas(picture)
+  canvas.paint(:draw, corners, [1, 2], 60)
+  for (from, via, to) in [(0, 1, 0), (0, 1, 2), (1, 2, 0), (2, 0, 1), (2, 2, 0), (1, 0, 0)] {
+    windings = [
+      Winding { route: [1, 2], darkness: 60 },
+      Winding { route: [from, via, to], darkness },
+    ]
+    expect canvas.gain_via(corners[from], corners[via], corners[to], darkness)
+      == canvas.error - model.score(picture, model.preview(grid, corners, windings))
+  }
+}
+
+test "so does the gain of two long stretches, at any angle to each other" {
+  var rng = random.new(each(0..40))
+  wide = Grid { columns: 40, rows: 30, cell_size: 1 + rng.below(9) }
+  shades = List.filled_by(40 * 30, _ => u8(rng.below(256)))
+  picture = Picture(wide, shades, List.filled(40 * 30, 1))
+  ring = Peg.ring(24, diameter: 40 * wide.cell_size, capacity: 9)
+  (from, to, darkness) = (0, rng.below(24), u8(rng.below(256)))
+  canvas = Canvas(picture)
+  for via, gain in canvas.gains_between(ring[from], ring[to], ring, darkness) {
+    after = model.preview(wide, ring, [Winding { route: [from, via, to], darkness }])
+    expect gain == canvas.error - model.score(picture, after)
+  }
 }

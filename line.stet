@@ -112,6 +112,10 @@ pub type Walk {
 // Where a stretch starts and ends in one of the grid's two directions.
 data Axis { start: Coordinate, end: Coordinate }
 
+spec fn Axis.has_middle(self, step: Int, cell_size: Int) -> Bool {
+  2 * @start <= (2 * step + 1) * cell_size < 2 * @end
+}
+
 fn Axis.reversed(self) -> Axis { Axis { start: @end, end: @start } }
 
 pub fn Walk.new(grid: Grid, from: Peg, to: Peg) -> Walk {
@@ -119,32 +123,154 @@ pub fn Walk.new(grid: Grid, from: Peg, to: Peg) -> Walk {
   claim result.grid == grid
   claim every cell: Int { result.will_visit(cell) == darkens(grid, from, to, cell) }
 
+  walk_within(grid, from, to, any_reach)
+}
+
+// No stretch is this wide or this tall.
+const any_reach = 1 << 31
+
+type Reach = Int where 0 <= it <= any_reach
+
+// Walks enough of the stretch from `via` to `to` to visit each cell that it shares with the one
+// from `from` to `via`. That's only a few cells, unless the two are nearly in line.
+pub fn Walk.near_bend(grid: Grid, from: Peg, via: Peg, to: Peg) -> Walk {
+  claim never panics
+  claim result.grid == grid
+  claim every cell: Int {
+    if darkens(grid, from, via, cell) { result.will_visit(cell) == darkens(grid, via, to, cell) }
+  }
+
+  (x1, y1, x2, y2) = (from.x - via.x, from.y - via.y, to.x - via.x, to.y - via.y)
+  spread = (x1 * y2 - x2 * y1).abs()
+  sides = max(x1.abs(), y1.abs()) * max(x2.abs(), y2.abs())
+  if spread == 0 { return Walk(grid, via, to) }
+  reach = i128(grid.cell_size) * sides / spread + 1
+  if reach >= any_reach { return Walk(grid, via, to) }
+  prove grid.cell_size * sides < reach * spread
+  prove every cell: Int {
+    if darkens(grid, from, via, cell) and darkens(grid, via, to, cell) {
+      is_near(grid, via, cell, reach)
+    }
+  } by {
+    shared_cell_is_near(grid, from, via, to, cell, reach)
+  }
+
+  walk_within(grid, via, to, Int(reach))
+}
+
+// The direction of winding makes no difference.
+pub proof fn either_way(grid: Grid, from: Peg, to: Peg, darkness: u8) {
+  claim every cell: Int {
+    darkens(grid, from, to, cell) == darkens(grid, to, from, cell)
+  }
+
+  claim ink_per_cell(from, to, darkness) == ink_per_cell(to, from, darkness)
+}
+
+// The middle of a darkened cell is within half a cell of the stretch's line.
+proof fn darkened_cell_is_on_line(grid: Grid, from: Peg, to: Peg, cell: Int) {
+  require darkens(grid, from, to, cell), grid.columns > 0
+
+  x = (2 * (cell % grid.columns) + 1) * grid.cell_size - 2 * from.x
+  y = (2 * (cell / grid.columns) + 1) * grid.cell_size - 2 * from.y
+  claim ((to.x - from.x) * y - (to.y - from.y) * x).abs()
+    <= grid.cell_size * max((to.x - from.x).abs(), (to.y - from.y).abs())
+}
+
+// A point that's close to two lines is close to where they meet.
+proof fn near_both_lines(
+  x1: Int,
+  y1: Int,
+  x2: Int,
+  y2: Int,
+  x: Int,
+  y: Int,
+  size: Int,
+  side1: Int,
+  side2: Int,
+) {
+  require x1.abs() <= side1, x2.abs() <= side2, size >= 0
+  require (x1 * y - y1 * x).abs() <= size * side1, (x2 * y - y2 * x).abs() <= size * side2
+  claim x.abs() * (x1 * y2 - x2 * y1).abs() <= 2 * size * side1 * side2
+
+  prove x * (x1 * y2 - x2 * y1) == x2 * (x1 * y - y1 * x) - x1 * (x2 * y - y2 * x)
+
+  product_bound(x2, x1 * y - y1 * x, side2, size * side1)
+  product_bound(x1, x2 * y - y2 * x, side1, size * side2)
+}
+
+proof fn product_bound(a: Int, b: Int, most_a: Int, most_b: Int) {
+  require a.abs() <= most_a, b.abs() <= most_b
+  claim (a * b).abs() <= most_a * most_b
+}
+
+proof fn shared_cell_is_near(grid: Grid, from: Peg, via: Peg, to: Peg, cell: Int, reach: Int) {
+  (x1, y1, x2, y2) = (from.x - via.x, from.y - via.y, to.x - via.x, to.y - via.y)
+  (side1, side2) = (max(x1.abs(), y1.abs()), max(x2.abs(), y2.abs()))
+
+  require darkens(grid, from, via, cell), darkens(grid, via, to, cell)
+  require grid.cell_size * (side1 * side2) < reach * (x1 * y2 - x2 * y1).abs()
+
+  claim is_near(grid, via, cell, reach)
+
+  either_way(grid, from, via, 0)
+  darkened_cell_is_on_line(grid, via, from, cell)
+  darkened_cell_is_on_line(grid, via, to, cell)
+  x = (2 * (cell % grid.columns) + 1) * grid.cell_size - 2 * via.x
+  y = (2 * (cell / grid.columns) + 1) * grid.cell_size - 2 * via.y
+  near_both_lines(x1, y1, x2, y2, x, y, grid.cell_size, side1, side2)
+  near_both_lines(y1, x1, y2, x2, y, x, grid.cell_size, side1, side2)
+}
+
+// Walks a stretch, but may leave out the cells that are `reach` or more from its first peg.
+fn walk_within(grid: Grid, from: Peg, to: Peg, reach: Reach) -> Walk {
+  claim never panics
+  claim result.grid == grid
+  claim every cell: Int {
+    if reach == any_reach or is_near(grid, from, cell, reach) {
+      result.will_visit(cell) == darkens(grid, from, to, cell)
+    }
+  }
+
   x = Axis { start: from.x, end: to.x }
   y = Axis { start: from.y, end: to.y }
   is_wide = (to.x - from.x).abs() >= (to.y - from.y).abs()
   (along, across) = if is_wide { (x, y) } else { (y, x) }
   if along.start <= along.end {
-    walk_forward(grid, is_wide, along, across)
+    part = Axis { ..along, end: min(along.end, along.start + reach) }
+    walk_forward(grid, is_wide, along, across, part)
   } else {
-    walk_forward(grid, is_wide, along.reversed(), across.reversed())
+    part = Axis { start: max(along.end, along.start - reach), end: along.start }
+    walk_forward(grid, is_wide, along.reversed(), across.reversed(), part)
   }
 }
 
-fn walk_forward(grid: Grid, is_wide: Bool, along: Axis, across: Axis) -> Walk {
+// Whether a cell's middle is less than `reach` from a peg, both across and down.
+spec fn is_near(grid: Grid, peg: Peg, cell: Int, reach: Int) -> Bool {
+  grid.columns > 0
+    and ((2 * (cell % grid.columns) + 1) * grid.cell_size - 2 * peg.x).abs() < 2 * reach
+    and ((2 * (cell / grid.columns) + 1) * grid.cell_size - 2 * peg.y).abs() < 2 * reach
+}
+
+// Walks the `part` of a stretch, which is a piece of `along`.
+fn walk_forward(grid: Grid, is_wide: Bool, along: Axis, across: Axis, part: Axis) -> Walk {
   proved require (across.end - across.start).abs() <= along.end - along.start
+  proved require along.start <= part.start and part.end <= along.end
   claim never panics
   claim result.grid == grid and result.is_wide == is_wide
   claim every step in 0..if is_wide { grid.columns } else { grid.rows } {
     every lane: Int {
-      result.will_cross(step, lane) == crosses_middle(
-        along.start, across.start, along.end, across.end, step, lane, grid.cell_size,
-      )
+      result.will_cross(step, lane)
+        == (part.has_middle(step, grid.cell_size)
+          and crosses_middle(
+            along.start, across.start, along.end, across.end, step, lane, grid.cell_size,
+          ))
     }
   }
 
   step_count = if is_wide { grid.columns } else { grid.rows }
-  first = max(first_middle_from(along.start, grid.cell_size), 0)
-  end = min(first_middle_from(along.end, grid.cell_size), step_count)
+  first = max(first_middle_from(part.start, grid.cell_size), 0)
+  end = min(first_middle_from(part.end, grid.cell_size), step_count)
   if first >= end { return Walk { grid, is_wide } }
 
   // Lengths are doubled, so that a cell's middle is a whole number.
@@ -174,16 +300,18 @@ fn walk_forward(grid: Grid, is_wide: Bool, along: Axis, across: Axis) -> Walk {
   prove walk.lane_step * walk.whole + walk.fraction_step == slope
   prove every step in 0..step_count {
     every lane: Int {
-      walk.will_cross(step, lane) == crosses_middle(
-        along.start, across.start, along.end, across.end, step, lane, grid.cell_size,
-      )
+      walk.will_cross(step, lane)
+        == (part.has_middle(step, grid.cell_size)
+          and crosses_middle(
+            along.start, across.start, along.end, across.end, step, lane, grid.cell_size,
+          ))
     }
   } by {
     spec twice_middle = (2 * step + 1) * grid.cell_size
     prove position + (step - first) * slope
       == (2 * along.end - twice_middle) * across.start
         + (twice_middle - 2 * along.start) * across.end
-    prove (first <= step < end) == (2 * along.start <= twice_middle < 2 * along.end)
+    prove (first <= step < end) == part.has_middle(step, grid.cell_size)
     prove walk.position_at(step) == position + (step - first) * slope
     prove lane * whole == lane * grid.cell_size * (2 * (along.end - along.start))
     prove (lane + 1) * whole == (lane + 1) * grid.cell_size * (2 * (along.end - along.start))
@@ -267,10 +395,23 @@ inline fn Walk.advance(edit self) {
   }
 
   fraction = @fraction + @fraction_step
-  carry = Int(fraction >= @whole)
-  @fraction = fraction - carry * @whole
-  @lane += @lane_step + carry
+  carries = fraction >= @whole
+  @fraction = if carries { fraction - @whole } else { fraction }
+  @lane += @lane_step + Int(carries)
   @step += 1
+}
+
+// Whether a cell is among those still to come, without walking there.
+pub fn Walk.has(self, cell: Int) -> Bool {
+  require 0 <= cell < @grid.columns * @grid.rows
+  claim never panics
+  claim result == @will_visit(cell)
+
+  (column, row) = (cell % @grid.columns, cell / @grid.columns)
+  (step, lane) = if @is_wide { (column, row) } else { (row, column) }
+  if not (@step <= step < @end) { return false }
+  slope = @lane_step * @whole + @fraction_step
+  0 <= (i128(@lane) - lane) * @whole + @fraction + i128(step - @step) * slope < @whole
 }
 
 pub spec fn Walk.steps_left(self) -> Int { @end - @step }

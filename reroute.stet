@@ -15,8 +15,7 @@ pub fn reroute_threads(edit board: Board) {
   }
 }
 
-// Tries the pegs that look better than the one that's visited now, best first, until one is
-// accepted.
+// Tries the pegs that would be better than the one that's visited now, best first, until one fits.
 fn reroute_visit(edit board: Board, spool: Size, visit: Size) {
   claim board.is_like(old board)
 

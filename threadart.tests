@@ -164,15 +164,46 @@ fn faint_job(seed: Int) -> Job {
   }
 }
 
-// The estimate that picks the moves to try can only be too low where thread turns a cell black.
-test "with faint thread, a settled plan has no visit that could be moved or dropped" {
+// Two stretches turn any cell black, and neither thread nor room is short.
+fn dark_job(seed: Int) -> Job {
+  var rng = random.new(seed)
+  side = 3 + rng.below(4)
+  shades = List.filled_by(side * side, _ => u8(rng.below(256)))
+  importance = List.filled_by(side * side, _ => u8(rng.below(4)))
+  Job {
+    picture: Picture(Grid { columns: side, rows: side, cell_size: 10 }, shades, importance),
+    pegs: Peg.ring(7 + rng.below(5), diameter: side * 10, capacity: 9),
+    spools: [Spool { length: 999, darkness: u8(192 + rng.below(64)) }],
+  }
+}
+
+test "a settled plan has no visit that could be moved or dropped, in faint or dark thread" {
+  is_faint = each(true, false)
   var improvable = 0
   for seed in 0..600 {
-    job = faint_job(seed)
+    job = if is_faint { faint_job(seed) } else { dark_job(seed) }
     planned = job.wound()
     expect planned.ending == :settled and not job.can_reroute(routes_of(planned))
     improvable += Int(job.can_reroute(routes_of(job.wound(max_rounds: 0))))
   }
 
   expect improvable >= 30
+}
+
+// Either stretch to peg 0 would spoil a cell. But they share it, and it can only turn black once.
+test "a move is found though its two stretches blacken the same cell" {
+  job = Job {
+    picture: Picture(
+      Grid { columns: 3, rows: 3, cell_size: 10 },
+      [255, 255, 255, 255, 0, 0, 60, 0, 0],
+      [1, 1, 0, 1, 3, 3, 1, 1, 3],
+    ),
+    pegs: Peg.ring(4, 30, 7),
+    spools: [Spool { length: 377, darkness: 224 }],
+  }
+
+  planned = job.wound()
+  check_plan(job, planned)
+  expect planned.error <= 106_894
+  expect planned.ending == :settled and not job.can_reroute(routes_of(planned))
 }
