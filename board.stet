@@ -52,19 +52,14 @@ pub fn Board.new(picture: Picture, pegs: [Peg], spools: [Spool]) -> Board {
   }
 }
 
-// For each peg, works out the gain from replacing a spool's visits `start..end` with stretches from
-// `anchors` to that peg. This needs `edit` only to lift the old stretches for a moment.
-pub fn Board.gains_instead_of(
-  edit self,
-  spool: Size,
-  start: Size,
-  end: Size,
-  anchors: [Int],
-) -> List<Int> {
+// For each peg, the gain from moving one of a spool's visits there. This needs `edit` only to lift
+// the old stretches for a moment.
+pub fn Board.gains_of_moving(edit self, spool: Size, visit: Size) -> List<Int> {
   claim identical(self, old self)
 
   thread = @threads[spool]
-  @canvas.gains_instead_of(@pegs, thread.route[start..end], anchors, thread.spool.darkness)
+  (start, end) = (max(visit - 1, 0), min(visit + 2, thread.route.size))
+  @canvas.gains_of_moving(@pegs, thread.route[start..end], visit - start, thread.spool.darkness)
 }
 
 pub type Obstacle = peg_full | too_long

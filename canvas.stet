@@ -6,6 +6,8 @@ import ./pegs { Peg }
 import ./picture { Grid, Picture }
 import ./routes { stretch_sum }
 
+part gains, proofs/gains
+
 // Ink keeps adding up after a cell is black, so that taking a stretch off restores it exactly.
 pub data Cell { ink: u32, wanted: u8, importance: u8 }
 
@@ -14,13 +16,6 @@ fn Cell.shade(self) -> Int { max(255 - Int(@ink), 0) }
 fn Cell.error(self) -> Int {
   miss = @shade() - @wanted
   miss * miss * @importance
-}
-
-// How much the cell's error would fall if it got `ink`, after it had first got `earlier_ink`.
-fn Cell.gain(self, ink: line.Ink, earlier_ink: line.Ink = 0) -> Int {
-  shade = max(255 - Int(@ink) - earlier_ink, 0)
-  darker = max(shade - ink, 0)
-  (shade - darker) * (shade + darker - 2 * Int(@wanted)) * @importance
 }
 
 pub type Canvas { pub readonly grid: Grid, pub readonly cells: List<Cell>, pub readonly error: Int }
@@ -55,79 +50,27 @@ pub fn Canvas.new(picture: Picture) -> Canvas {
 
 pub fn Canvas.shades(self) -> List<u8> { @cells.map(cell => u8(cell.shade())) }
 
-// How much the error would fall if this stretch were drawn.
-pub fn Canvas.gain(self, from: Peg, to: Peg, darkness: u8) -> Int {
-  claim never panics
-
-  ink = line.ink_per_cell(from, to, darkness)
-  var gain = 0
-  walk = line.Walk(@grid, from, to)
-  for at in walk {
-    invariant _rest.grid == @grid
-    invariant gain.abs() <= (walk.steps_left() - _rest.steps_left()) << 26
-
-    gain += @cells[at].gain(ink)
-  }
-
-  gain
-}
-
-// The gain of a stretch from one peg to each of the others.
-pub fn Canvas.gains_from(self, from: Peg, pegs: [Peg], darkness: u8) -> List<Int> {
-  parallel.map(pegs, to => @gain(from, to, darkness))
-}
-
-// How much the error would fall if two stretches were drawn, which meet at `via`.
-fn Canvas.gain_via(self, from: Peg, via: Peg, to: Peg, darkness: u8) -> Int {
-  claim never panics
-
-  first = line.Walk(@grid, from, via)
-  first_ink = line.ink_per_cell(from, via, darkness)
-  ink = line.ink_per_cell(via, to, darkness)
-
-  // In a cell that they share, the second stretch doesn't gain what it would alone.
-  var correction = 0
-  walk = line.Walk.near_bend(@grid, from, via, to)
-  for at in walk {
-    invariant _rest.grid == @grid
-    invariant correction.abs() <= (walk.steps_left() - _rest.steps_left()) << 27
-
-    if first.has(at) {
-      correction += @cells[at].gain(ink, first_ink) - @cells[at].gain(ink)
-    }
-  }
-
-  @gain(from, via, darkness) + @gain(via, to, darkness) + correction
-}
-
-// The gain of going from one peg to another by way of each of the pegs.
-fn Canvas.gains_between(self, from: Peg, to: Peg, pegs: [Peg], darkness: u8) -> List<Int> {
-  parallel.map(pegs, via => @gain_via(from, via, to, darkness))
-}
-
-// For each peg, how much the error would fall if a route were erased, and a stretch drawn to that
-// peg from each of the one or two `anchors`.
-pub fn Canvas.gains_instead_of(
-  edit self,
+// What the error would be if one route were erased and another drawn.
+pub spec fn Canvas.error_after(
+  self,
   pegs: [Peg],
-  route: [Int],
-  anchors: [Int],
+  removed: [Int],
+  added: [Int],
   darkness: u8,
-) -> List<Int> {
-  claim identical(self, old self)
+) -> Int {
+  opaque
 
-  error_before = @error
-  @paint(:erase, pegs, route, darkness)
-  loss = @error - error_before
-  gains = if anchors is [from, to] {
-    @gains_between(pegs[from], pegs[to], pegs, darkness)
-  } else {
-    @gains_from(pegs[anchors[0]], pegs, darkness)
-  }
+  range_list(0, @cells.size).sum(i => {
+    more_ink =
+      route_ink(@grid, pegs, added, darkness, i) - route_ink(@grid, pegs, removed, darkness, i)
+    @cells[i].error_with(more_ink)
+  })
+}
 
-  @paint(:draw, pegs, route, darkness)
-  prove @cells == old @cells
-  gains.map(gain => gain - loss)
+spec fn Cell.error_with(self, more_ink: Int) -> Int {
+  opaque
+
+  cell_error(shade_under(@ink + more_ink), @wanted, @importance)
 }
 
 pub table Stroke | sign: Int {
@@ -163,7 +106,9 @@ pub fn Canvas.swap_if_better(
   darkness: u8,
 ) -> Bool {
   claim @is_like(old self)
-  claim if result { @error < old @error } else { identical(self, old self) }
+  spec new_error = (old self).error_after(pegs, removed, added, darkness)
+  claim result == (new_error < old @error)
+  claim if result { @error == new_error } else { identical(self, old self) }
   claim if result {
     every i, cell in old @cells {
       @cells[i].ink
@@ -176,6 +121,7 @@ pub fn Canvas.swap_if_better(
   error_before = @error
   @paint(:erase, pegs, removed, darkness)
   @paint(:draw, pegs, added, darkness)
+  prove @error == new_error by { error_by_index(self) }
   if @error < error_before { return true }
 
   @paint(:erase, pegs, added, darkness)
@@ -232,5 +178,5 @@ pub spec fn stretch_ink(
 ) -> Int {
   a = pegs.get(from) else return 0
   b = pegs.get(to) else return 0
-  if line.darkens(grid, a, b, cell) { line.ink_per_cell(a, b, darkness) } else { 0 }
+  line.ink_laid(grid, a, b, darkness, cell)
 }

@@ -77,7 +77,7 @@ test "so does the gain of two long stretches, at any angle to each other" {
   ring = Peg.ring(24, diameter: 40 * wide.cell_size, capacity: 9)
   (from, to, darkness) = (0, rng.below(24), u8(rng.below(256)))
   canvas = Canvas(picture)
-  for via, gain in canvas.gains_between(ring[from], ring[to], ring, darkness) {
+  for via, gain in canvas.gains_between(ring, from, to, darkness) {
     after = model.preview(wide, ring, [Winding { route: [from, via, to], darkness }])
     expect gain == canvas.error - model.score(picture, after)
   }

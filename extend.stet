@@ -58,7 +58,7 @@ fn next_stretch(board: Board, spool: Size) -> Next {
 
   var best: Splice? = none, best_gain = 0, stop = Stop.nothing_helps
   for from in first..end {
-    gains = board.canvas.gains_from(board.pegs[from], board.pegs, thread.spool.darkness)
+    gains = board.canvas.gains_from(board.pegs, from, thread.spool.darkness)
     for to, gain in gains {
       if gain <= best_gain or to == from { continue }
       splice = extension(thread.route, from, to)

@@ -7,6 +7,8 @@
 import ./pegs { Coordinate, Peg, span }
 import ./picture { CellSize, Grid, Side }
 
+part proofs/line
+
 // A slanting stretch lays up to 1.42 times as much thread in a cell as a level one, and rounding
 // its span up can take that to 2.
 pub type Ink = Int where 0 <= it <= 2 * 255
@@ -27,6 +29,12 @@ pub fn ink_per_cell(from: Peg, to: Peg, darkness: u8) -> Ink {
   if longer_side == 0 { return 0 }
   prove span(from, to) <= 2 * longer_side
   (Int(darkness) * span(from, to) + longer_side / 2) / longer_side
+}
+
+pub spec fn ink_laid(grid: Grid, from: Peg, to: Peg, darkness: u8, cell: Int) -> Int {
+  claim result >= 0
+
+  if darkens(grid, from, to, cell) { ink_per_cell(from, to, darkness) } else { 0 }
 }
 
 // Whether a stretch darkens a cell. This is README.md's rule, and shares no code with `Walk`.
@@ -165,61 +173,6 @@ pub proof fn either_way(grid: Grid, from: Peg, to: Peg, darkness: u8) {
   }
 
   claim ink_per_cell(from, to, darkness) == ink_per_cell(to, from, darkness)
-}
-
-// The middle of a darkened cell is within half a cell of the stretch's line.
-proof fn darkened_cell_is_on_line(grid: Grid, from: Peg, to: Peg, cell: Int) {
-  require darkens(grid, from, to, cell), grid.columns > 0
-
-  x = (2 * (cell % grid.columns) + 1) * grid.cell_size - 2 * from.x
-  y = (2 * (cell / grid.columns) + 1) * grid.cell_size - 2 * from.y
-  claim ((to.x - from.x) * y - (to.y - from.y) * x).abs()
-    <= grid.cell_size * max((to.x - from.x).abs(), (to.y - from.y).abs())
-}
-
-// A point that's close to two lines is close to where they meet.
-proof fn near_both_lines(
-  x1: Int,
-  y1: Int,
-  x2: Int,
-  y2: Int,
-  x: Int,
-  y: Int,
-  size: Int,
-  side1: Int,
-  side2: Int,
-) {
-  require x1.abs() <= side1, x2.abs() <= side2, size >= 0
-  require (x1 * y - y1 * x).abs() <= size * side1, (x2 * y - y2 * x).abs() <= size * side2
-  claim x.abs() * (x1 * y2 - x2 * y1).abs() <= 2 * size * side1 * side2
-
-  prove x * (x1 * y2 - x2 * y1) == x2 * (x1 * y - y1 * x) - x1 * (x2 * y - y2 * x)
-
-  product_bound(x2, x1 * y - y1 * x, side2, size * side1)
-  product_bound(x1, x2 * y - y2 * x, side1, size * side2)
-}
-
-proof fn product_bound(a: Int, b: Int, most_a: Int, most_b: Int) {
-  require a.abs() <= most_a, b.abs() <= most_b
-  claim (a * b).abs() <= most_a * most_b
-}
-
-proof fn shared_cell_is_near(grid: Grid, from: Peg, via: Peg, to: Peg, cell: Int, reach: Int) {
-  (x1, y1, x2, y2) = (from.x - via.x, from.y - via.y, to.x - via.x, to.y - via.y)
-  (side1, side2) = (max(x1.abs(), y1.abs()), max(x2.abs(), y2.abs()))
-
-  require darkens(grid, from, via, cell), darkens(grid, via, to, cell)
-  require grid.cell_size * (side1 * side2) < reach * (x1 * y2 - x2 * y1).abs()
-
-  claim is_near(grid, via, cell, reach)
-
-  either_way(grid, from, via, 0)
-  darkened_cell_is_on_line(grid, via, from, cell)
-  darkened_cell_is_on_line(grid, via, to, cell)
-  x = (2 * (cell % grid.columns) + 1) * grid.cell_size - 2 * via.x
-  y = (2 * (cell / grid.columns) + 1) * grid.cell_size - 2 * via.y
-  near_both_lines(x1, y1, x2, y2, x, y, grid.cell_size, side1, side2)
-  near_both_lines(y1, x1, y2, x2, y, x, grid.cell_size, side1, side2)
 }
 
 // Walks a stretch, but may leave out the cells that are `reach` or more from its first peg.
@@ -371,14 +324,6 @@ inline fn Walk.lane_count(self) -> Side {
 inline fn Walk.cell_at(self, step: Side, lane: Side) -> Int {
   (step_stride, lane_stride) = if @is_wide { (1, @grid.columns) } else { (@grid.columns, 1) }
   step * step_stride + lane * lane_stride
-}
-
-proof fn one_cell_per_step(walk: Walk) {
-  require walk.step < walk.end
-  claim every cell: Int {
-    (walk.will_visit(cell) and walk.place_of(cell).0 == walk.step)
-      == (0 <= walk.lane < walk.lane_count() and cell == walk.cell_at(walk.step, walk.lane))
-  }
 }
 
 inline fn Walk.advance(edit self) {

@@ -26,7 +26,7 @@ fn reroute_visit(edit board: Board, spool: Size, visit: Size) {
   after = copy route[visit + 1..end]
   is_whole_route = end - start == route.size
 
-  gains = board.gains_instead_of(spool, start, end, before + after)
+  gains = board.gains_of_moving(spool, visit)
   for peg in promising_pegs(gains) {
     if peg == current { continue }
 

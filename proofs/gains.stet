@@ -1,0 +1,89 @@
+// Why a gain that's added up along a stretch is the fall in the whole picture's error.
+
+part of canvas
+
+proof fn error_by_index(canvas: Canvas) {
+  claim canvas.error == range_list(0, canvas.cells.size).sum(i => canvas.cells[i].error_with(0))
+}
+
+proof fn gain_of_one(canvas: Canvas, pegs: [Peg], from: Int, to: Int, darkness: u8) {
+  require 0 <= from < pegs.size, 0 <= to < pegs.size
+  claim canvas.error - canvas.error_after(pegs, [], [from, to], darkness)
+    == range_list(0, canvas.cells.size).sum(
+      i => canvas.cells[i].gain_from(
+        line.ink_laid(canvas.grid, pegs[from], pegs[to], darkness, i),
+        0,
+      )
+    )
+
+  error_by_index(canvas)
+  prove every i: Int {
+    route_ink(canvas.grid, pegs, [from, to], darkness, i)
+      == line.ink_laid(canvas.grid, pegs[from], pegs[to], darkness, i)
+  }
+}
+
+proof fn gain_of_two(canvas: Canvas, pegs: [Peg], from: Int, via: Int, to: Int, darkness: u8) {
+  require 0 <= from < pegs.size, 0 <= via < pegs.size, 0 <= to < pegs.size
+  claim canvas.error - canvas.error_after(pegs, [], [from, via, to], darkness)
+    == range_list(0, canvas.cells.size).sum(
+      i => canvas.cells[i].gain_from(
+        line.ink_laid(canvas.grid, pegs[from], pegs[via], darkness, i)
+          + line.ink_laid(canvas.grid, pegs[via], pegs[to], darkness, i),
+        0,
+      )
+    )
+
+  error_by_index(canvas)
+  prove every i: Int {
+    route_ink(canvas.grid, pegs, [from, via, to], darkness, i)
+      == line.ink_laid(canvas.grid, pegs[from], pegs[via], darkness, i)
+        + line.ink_laid(canvas.grid, pegs[via], pegs[to], darkness, i)
+  }
+}
+
+proof fn error_after_erasing(
+  canvas: Canvas,
+  erased: Canvas,
+  pegs: [Peg],
+  removed: [Int],
+  added: [Int],
+  darkness: u8,
+) {
+  require erased.is_like(canvas)
+  require every i, cell in canvas.cells {
+    erased.cells[i].ink == cell.ink - route_ink(canvas.grid, pegs, removed, darkness, i)
+  }
+
+  claim erased.error_after(pegs, [], added, darkness)
+    == canvas.error_after(pegs, removed, added, darkness)
+}
+
+proof fn error_either_way(canvas: Canvas, pegs: [Peg], from: Int, to: Int, darkness: u8) {
+  require 0 <= from < pegs.size, 0 <= to < pegs.size
+  claim canvas.error_after(pegs, [], [from, to], darkness)
+    == canvas.error_after(pegs, [], [to, from], darkness)
+
+  line.either_way(canvas.grid, pegs[from], pegs[to], darkness)
+  gain_of_one(canvas, pegs, from, to, darkness)
+  gain_of_one(canvas, pegs, to, from, darkness)
+}
+
+spec fn Canvas.gain_ahead(self, walk: line.Walk, ink: Int) -> Int {
+  range_list(0, @cells.size)
+    .sum(i => if walk.will_visit(i) { @cells[i].gain_from(ink, 0) } else { 0 })
+}
+
+spec fn Canvas.correction_ahead(
+  self,
+  first: line.Walk,
+  second: line.Walk,
+  first_ink: Int,
+  ink: Int,
+) -> Int {
+  range_list(0, @cells.size).sum(i => if first.will_visit(i) and second.will_visit(i) {
+    @cells[i].gain_from(ink, first_ink) - @cells[i].gain_from(ink, 0)
+  } else {
+    0
+  })
+}
