@@ -2,9 +2,12 @@
 // keeps the rules whatever a search proposes.
 
 import ./canvas { Canvas, route_ink, stretch_ink }
+import ./layout { Layout, Strand }
 import ./pegs { Count, Peg, route_length, span_at, thread_needed }
 import ./picture { Grid, Picture }
 import ./routes { Splice, is_route, stretch_sum_splice, visits_to }
+
+part proofs/board
 
 pub data Spool {
   length: Count,
@@ -14,12 +17,14 @@ pub data Spool {
 pub data Thread { spool: Spool, route: List<Int>, length: Int }
 
 pub type Board {
+  pub readonly picture: Picture,
   pub readonly pegs: List<Peg>,
   pub readonly threads: List<Thread>,
   pub readonly canvas: Canvas,
   pub readonly errors: List<Int>,  // The bare board's error, and then the error after each change.
   turns: List<Int>,
 }
+  claim @canvas.is_of(@picture)
   claim every thread in @threads {
     is_route(@pegs.size, thread.route) and thread.route.size != 1
   }
@@ -33,6 +38,23 @@ pub type Board {
   claim @errors.last() == @canvas.error
     and every i in 1..@errors.size { @errors[i] < @errors[i - 1] }
 
+pub spec fn Board.layout(self) -> Layout {
+  opaque
+
+  claim result.picture == @picture and result.pegs == @pegs and result.strands.size == @threads.size
+  claim every i, thread in @threads {
+    result.strands[i].spool == thread.spool and result.strands[i].route == thread.route
+  }
+
+  strands = @threads.map(thread => Strand { spool: thread.spool, route: thread.route })
+  Layout { picture: @picture, pegs: @pegs, strands }
+}
+
+// What the layout would be after a splice.
+pub spec fn Board.layout_after(self, spool: Int, splice: Splice) -> Layout {
+  @layout().rewound(spool, splice.spliced(@layout().route(spool)))
+}
+
 pub spec fn turns_on(threads: [Thread], peg: Int) -> Int {
   threads.sum(thread => visits_to(thread.route, peg))
 }
@@ -44,6 +66,7 @@ pub spec fn ink_on(grid: Grid, pegs: [Peg], threads: [Thread], cell: Int) -> Int
 pub fn Board.new(picture: Picture, pegs: [Peg], spools: [Spool]) -> Board {
   canvas = Canvas(picture)
   Board {
+    picture,
     pegs,
     threads: spools.map(spool => Thread { spool, route: [], length: 0 }),
     errors: [canvas.error],
@@ -73,6 +96,12 @@ pub fn Board.obstacle(self, spool: Size, splice: Splice) -> Obstacle? {
   claim (result is none)
     == (@has_room(replaced, splice.section)
       and @has_thread(@threads[spool], replaced, splice.section))
+  claim if splice.keeps_ends(@threads[spool].route) {
+    (result is some(:peg_full)) == not @layout_after(spool, splice).pegs_hold()
+      and (result is none) == @layout_after(spool, splice).fits()
+  } by {
+    fit_after_splice(self, spool, splice)
+  }
 
   thread = @threads[spool]
   removed = thread.route[splice.start..splice.end]
@@ -107,7 +136,12 @@ pub fn Board.try_splice(edit self, spool: Size, splice: Splice) -> Bool {
   require spool < @threads.size, splice.joins(@pegs.size, @threads[spool].route)
   claim @is_like(old self)
   claim if result { @errors == old @errors + [@canvas.error] } else { identical(self, old self) }
+  spec after = (old self).layout_after(spool, splice)
+  claim result == (after.fits() and after.error() < (old self).layout().error())
+  claim if result { identical(@layout(), after) }
 
+  proof error_is_true(self)
+  proof error_after_splice(self, spool, splice)
   if @obstacle(spool, splice) is not none { return false }
 
   thread = @threads[spool]
@@ -128,6 +162,7 @@ fn Thread.spliced(self, grid: Grid, pegs: [Peg], splice: Splice) -> Thread {
   proved require @length == thread_needed(pegs, @route)
   spec removed = @route[splice.start..splice.end]
   claim result.spool == @spool and is_route(pegs.size, result.route)
+  claim result.route == splice.spliced(@route)
   claim if @route.size != 1 { result.route.size != 1 }
   claim result.length == thread_needed(pegs, result.route)
   claim result.length
@@ -143,11 +178,7 @@ fn Thread.spliced(self, grid: Grid, pegs: [Peg], splice: Splice) -> Thread {
         - route_ink(grid, pegs, removed, @spool.darkness, cell)
         + route_ink(grid, pegs, splice.section, @spool.darkness, cell)
   } by {
-    stretch_sum_splice(
-      @route,
-      splice,
-      (from, to) => stretch_ink(grid, pegs, from, to, @spool.darkness, cell),
-    )
+    ink_after_splice(grid, pegs, @route, splice, @spool.darkness)
   }
 
   prove @route == @route[..splice.start] + removed + @route[splice.end..]
@@ -169,6 +200,7 @@ fn move_turns(edit turns: List<Int>, removed: [Int], added: [Int]) {
 // error.
 pub spec fn Board.is_like(self, earlier: Board) -> Bool {
   @pegs == earlier.pegs
+    and @picture == earlier.picture
     and @canvas.is_like(earlier.canvas)
     and @threads.size == earlier.threads.size
     and (every i, thread in @threads { thread.spool == earlier.threads[i].spool })
