@@ -5,7 +5,7 @@ import ./canvas { Canvas, route_ink, stretch_ink }
 import ./layout { Layout, Strand }
 import ./pegs { Count, Peg, route_length, span_at, thread_needed }
 import ./picture { Grid, Picture }
-import ./routes { Splice, is_route, stretch_sum_splice, visits_to }
+import ./routes { Splice, is_route, stretch_sum_splice, visits_to, with_visit_moved }
 
 part proofs/board
 
@@ -75,10 +75,49 @@ pub fn Board.new(picture: Picture, pegs: [Peg], spools: [Spool]) -> Board {
   }
 }
 
+// For each peg, the gain from adding a stretch to it from `from`, if that may be a spool's next.
+pub fn Board.gains_of_extending(self, spool: Size, from: Size) -> List<Int> {
+  require spool < @threads.size, from < @pegs.size
+  claim result.size == @pegs.size
+  claim every to, gain in result {
+    if @layout().is_next(spool, from, to) {
+      gain == @layout().error() - @layout().extended(spool, from, to).error()
+    }
+  } by {
+    error_is_true(self)
+    error_after_extending(self, spool, from, to)
+  }
+
+  @canvas.gains_from(@pegs, from, @threads[spool].spool.darkness)
+}
+
+// The splice that adds a stretch to the end of a spool's thread.
+pub fn Board.extension(self, spool: Size, from: Int, to: Int) -> Splice {
+  require spool < @threads.size
+  claim if @layout().is_next(spool, from, to) {
+    result.end <= @threads[spool].route.size
+      and result.keeps_ends(@threads[spool].route)
+      and is_route(@pegs.size, result.section)
+      and identical(@layout_after(spool, result), @layout().extended(spool, from, to))
+  }
+
+  route = @threads[spool].route
+  Splice { start: max(route.size - 1, 0), end: route.size, section: [from, to] }
+}
+
 // For each peg, the gain from moving one of a spool's visits there. This needs `edit` only to lift
 // the old stretches for a moment.
 pub fn Board.gains_of_moving(edit self, spool: Size, visit: Size) -> List<Int> {
+  require spool < @threads.size, visit < @threads[spool].route.size
   claim identical(self, old self)
+  claim result.size == @pegs.size
+  spec layout = (old self).layout()
+  claim every peg, gain in result {
+    gain == layout.error() - layout.moved(spool, visit, peg).error()
+  } by {
+    error_is_true(old self)
+    error_after_moving(old self, spool, visit, peg)
+  }
 
   thread = @threads[spool]
   (start, end) = (max(visit - 1, 0), min(visit + 2, thread.route.size))

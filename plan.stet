@@ -3,6 +3,7 @@
 import ./board { Spool }
 import ./canvas { bare_error, cell_error, route_ink, shade_under }
 import ./extend { Stop }
+import ./layout { Layout, Strand }
 import ./pegs { Peg, thread_needed }
 import ./picture { Picture }
 import ./routes { is_route, visits_to }
@@ -98,4 +99,16 @@ pub spec fn Plan.only_improved(self, picture: Picture) -> Bool {
     and @errors[0] == bare_error(picture)
     and @errors[@errors.size - 1] == @error
     and every i in 1..@errors.size { @errors[i] < @errors[i - 1] }
+}
+
+pub spec fn Plan.has_true_stops(self, picture: Picture, pegs: [Peg], spools: [Spool]) -> Bool {
+  @windings.size == spools.size and every i, winding in @windings {
+    layout_of(self, picture, pegs, spools).stops_for(i, winding.stop)
+  }
+}
+
+pub spec fn layout_of(plan: Plan, picture: Picture, pegs: [Peg], spools: [Spool]) -> Layout {
+  strands = range_list(0, min(spools.size, plan.windings.size))
+    .map(i => Strand { spool: spools[i], route: plan.windings[i].pegs })
+  Layout { picture, pegs, strands }
 }

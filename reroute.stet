@@ -5,43 +5,68 @@ import ./routes { Splice }
 
 pub fn reroute_threads(edit board: Board) {
   claim board.is_like(old board)
+  claim board.canvas.error < old board.canvas.error
+    or (identical(board, old board) and board.layout().is_settled())
 
+  spec layout = board.layout()
   for spool in 0..board.threads.size {
-    // Going backward, the visits that are still to do keep their positions when one is dropped.
-    for visit in reverse 0..board.threads[spool].route.size {
-      // A drop can take the visit before it along, if that would be left with no stretch to make.
-      if visit < board.threads[spool].route.size { reroute_visit(edit board, spool, visit) }
-    }
+    invariant board.is_like(old board)
+    invariant board.canvas.error < old board.canvas.error
+      or (identical(board, old board) and every done in 0..spool {
+        every visit in 0..layout.route(done).size { layout.has_settled_visit(done, visit) }
+      })
+
+    reroute_thread(edit board, spool)
+  }
+}
+
+fn reroute_thread(edit board: Board, spool: Size) {
+  require spool < board.threads.size
+  spec layout = (old board).layout()
+  claim board.is_like(old board)
+  claim board.canvas.error < old board.canvas.error
+    or (identical(board, old board)
+      and every visit in 0..layout.route(spool).size { layout.has_settled_visit(spool, visit) })
+
+  // Going backward, the visits that are still to do keep their positions when one is dropped.
+  for visit in reverse 0..board.threads[spool].route.size {
+    invariant board.is_like(old board)
+    invariant board.canvas.error < old board.canvas.error
+      or (identical(board, old board)
+        and every done in visit..layout.route(spool).size { layout.has_settled_visit(spool, done) })
+
+    // A drop can take the visit before it along, if that would be left with no stretch to make.
+    if visit < board.threads[spool].route.size { reroute_visit(edit board, spool, visit) }
   }
 }
 
 // Tries the pegs that would be better than the one that's visited now, best first, until one fits.
 fn reroute_visit(edit board: Board, spool: Size, visit: Size) {
+  require spool < board.threads.size, visit < board.threads[spool].route.size
+  spec layout = (old board).layout()
   claim board.is_like(old board)
+  claim board.canvas.error < old board.canvas.error
+    or (identical(board, old board) and layout.has_settled_visit(spool, visit))
 
-  route = board.threads[spool].route
-  (start, end) = (max(visit - 1, 0), min(visit + 2, route.size))
-  current = route[visit]
-  before = copy route[start..visit]
-  after = copy route[visit + 1..end]
-  is_whole_route = end - start == route.size
+  pegs = helpful_pegs(board.gains_of_moving(spool, visit))
+  for tried, peg in pegs {
+    invariant identical(board, old board)
+    invariant every each in pegs[..tried] { not layout.moved(spool, visit, each).fits() }
 
-  gains = board.gains_of_moving(spool, visit)
-  for peg in promising_pegs(gains) {
-    if peg == current { continue }
-
-    // Moving a visit onto the peg before or after it drops it, and a thread with no stretch is
-    // unused.
-    var section = before + [peg] + after
-    section.dedup()
-    if is_whole_route and section.size == 1 { section.clear() }
+    splice = Splice.moving(board.threads[spool].route, visit, peg)
+    prove identical(board.layout_after(spool, splice), layout.moved(spool, visit, peg))
 
     // allow(slow-guard): a splice is checked in time that depends only on its three pegs.
-    if board.try_splice(spool, Splice { start, end, section }) { return }
+    if board.try_splice(spool, splice) { return }
   }
 }
 
-fn promising_pegs(gains: [Int]) -> List<Int> {
+fn helpful_pegs(gains: [Int]) -> List<Int> {
+  claim every peg in result { 0 <= peg < gains.size and gains[peg] > 0 }
+  claim every peg, gain in gains {
+    if gain > 0 { result.has(peg) }
+  }
+
   var pegs = List<Int>()
   for peg, gain in gains {
     if gain > 0 { pegs.push(peg) }

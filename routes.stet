@@ -24,15 +24,48 @@ pub spec fn is_route(peg_count: Int, route: [Int]) -> Bool {
 
 pub spec fn visits_to(route: [Int], peg: Int) -> Int { route.count(visit => visit == peg) }
 
+// Moving a visit onto the peg before or after it drops it, and a thread with no stretch is unused.
+pub spec fn with_visit_moved(route: [Int], visit: Int, peg: Int) -> [Int] {
+  if not (0 <= visit < route.size) { return route }
+  head = if visit > 0 and route[visit - 1] == peg { route[..visit - 1] } else { route[..visit] }
+  tail = if visit + 1 < route.size and route[visit + 1] == peg {
+    route[visit + 2..]
+  } else {
+    route[visit + 1..]
+  }
+
+  if head.size + tail.size == 0 { [] } else { head + [peg] + tail }
+}
+
 // Replaces the visits `start..end` of a route with `section`.
 pub data Splice { start: Size, end: Size, section: List<Int> } where start <= end
+
+// The splice that moves one visit of a route to another peg.
+pub fn Splice.moving(route: [Int], visit: Size, peg: Int) -> Splice {
+  require visit < route.size
+  claim result.start == max(visit - 1, 0) and result.end == min(visit + 2, route.size)
+  claim result.section.size <= result.end - result.start
+  claim if route.size > 1 {
+    result.keeps_ends(route) and result.spliced(route) == with_visit_moved(route, visit, peg)
+  }
+
+  claim every count: Int {
+    if is_route(count, route) and 0 <= peg < count { is_route(count, result.section) }
+  }
+
+  (start, end) = (max(visit - 1, 0), min(visit + 2, route.size))
+  var section = List<Int>()
+  if start < visit and route[start] != peg { section.push(route[start]) }
+  section.push(peg)
+  if visit + 1 < end and route[visit + 1] != peg { section.push(route[visit + 1]) }
+  if end - start == route.size and section.size == 1 { section.clear() }
+  Splice { start, end, section }
+}
 
 // Whether the section is a route that starts and ends on the same pegs as the visits that it
 // replaces, so that the stretches around it stay put. At an end of the route there are none.
 pub fn Splice.joins(self, peg_count: Int, route: [Int]) -> Bool {
-  claim if result {
-    @end <= route.size and is_route(peg_count, @section) and @keeps_ends(route)
-  }
+  claim result == (@end <= route.size and is_route(peg_count, @section) and @keeps_ends(route))
 
   if @end > route.size { return false }
   if not @section.all(peg => 0 <= peg < peg_count) { return false }

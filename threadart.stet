@@ -39,6 +39,8 @@ pub fn wind(picture: Picture, pegs: [Peg], spools: [Spool], max_rounds: Count = 
     and result.fits_pegs(pegs)
   claim result.has_true_preview(picture, pegs, spools) and result.has_true_error(picture)
   claim result.only_improved(picture)
+  claim result.has_true_stops(picture, pegs, spools)
+  claim if result.ending is :settled { plan.layout_of(result, picture, pegs, spools).is_settled() }
   claim result.rounds <= max_rounds and (result.ending is :settled or result.rounds == max_rounds)
 
   var board = Board(picture, pegs, spools)
@@ -47,6 +49,8 @@ pub fn wind(picture: Picture, pegs: [Peg], spools: [Spool], max_rounds: Count = 
   var rounds = 0, ending = Ending.round_limit
   while rounds < max_rounds and ending is not :settled {
     invariant board.is_like(bare) and stops.size == spools.size and rounds <= max_rounds
+    invariant every spool, stop in stops { board.layout().stops_for(spool, stop) }
+    invariant if ending is :settled { board.layout().is_settled() }
     decreases max_rounds - rounds
 
     error_before = board.canvas.error
@@ -56,7 +60,8 @@ pub fn wind(picture: Picture, pegs: [Peg], spools: [Spool], max_rounds: Count = 
     if board.canvas.error == error_before { ending = :settled }
   }
 
-  Plan {
+  spec layout = board.layout()
+  planned = Plan {
     windings: List.filled_by(spools.size, i => {
       Winding { pegs: board.threads[i].route, length: board.threads[i].length, stop: stops[i] }
     }),
@@ -66,4 +71,8 @@ pub fn wind(picture: Picture, pegs: [Peg], spools: [Spool], max_rounds: Count = 
     rounds,
     ending,
   }
+
+  prove plan.layout_of(planned, picture, pegs, spools).strands == layout.strands
+  prove identical(plan.layout_of(planned, picture, pegs, spools), layout)
+  planned
 }

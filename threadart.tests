@@ -59,6 +59,29 @@ test "each stretch is the one that trying them all would choose" {
   expect stops.size == Stop.all.size
 }
 
+test "so is each stretch of a longer job, in which a spool runs out and the pegs fill up" {
+  var rng = random.new(1)
+  shades = List.filled_by(20 * 16, _ => u8(rng.below(160)))
+  importance = List.filled_by(20 * 16, _ => u8(rng.below(256)))
+  job = Job {
+    picture: Picture(Grid { columns: 20, rows: 16, cell_size: 10 }, shades, importance),
+    pegs: Peg.ring(16, diameter: 200, capacity: 3, turn_length: 2),
+    spools: [Spool { length: 3000, darkness: 90 }, Spool { length: 99_999, darkness: 40 }],
+  }
+
+  greedy = job.wound(max_rounds: 0)
+  expect routes_of(greedy) == job.greedy_routes()
+  expect greedy.windings[1].stop == :pegs_full and greedy.windings[0].length > 2800
+  check_plan(job, greedy)
+
+  // A visit can only move to a peg that has room.
+  roomy = Job { ..job, pegs: job.pegs.map(peg => Peg { ..peg, capacity: 9 }) }
+  planned = roomy.wound()
+  check_plan(roomy, planned)
+  expect planned.error < roomy.wound(max_rounds: 0).error
+  expect not roomy.can_reroute(routes_of(planned))
+}
+
 // Three rows of three cells, with a peg at each end of each row: 0 and 1 at the top, and so on.
 fn rows(take shades: List<u8>, take importance: List<u8>, capacity: Count, spool: Spool) -> Job {
   grid = Grid { columns: 3, rows: 3, cell_size: 10 }

@@ -96,3 +96,77 @@ proof fn fit_after_splice(board: Board, spool: Int, splice: Splice) {
       + thread_needed(board.pegs, splice.section)
   prove board.layout_after(spool, splice).strands[spool].route == splice.spliced(thread.route)
 }
+
+proof fn error_after_extending(board: Board, spool: Int, from: Int, to: Int) {
+  require 0 <= spool < board.threads.size, board.layout().is_next(spool, from, to)
+
+  thread = board.threads[spool]
+  (grid, darkness) = (board.canvas.grid, thread.spool.darkness)
+  claim board.layout().extended(spool, from, to).error()
+    == board.canvas.error_after(board.pegs, [], [from, to], darkness)
+
+  splice = Splice {
+    start: max(thread.route.size - 1, 0),
+    end: thread.route.size,
+    section: [from, to],
+  }
+
+  prove splice.spliced(thread.route)
+    == if thread.route.size == 0 { [from, to] } else { thread.route + [to] }
+  error_after_splice(board, spool, splice)
+  removed = thread.route[splice.start..splice.end]
+  prove every cell: Int {
+    route_ink(grid, board.pegs, removed, darkness, cell)
+      == route_ink(grid, board.pegs, [], darkness, cell)
+  }
+
+  prove board.canvas.error_after(board.pegs, removed, [from, to], darkness)
+    == board.canvas.error_after(board.pegs, [], [from, to], darkness)
+}
+
+proof fn error_after_moving(board: Board, spool: Int, visit: Int, peg: Int) {
+  require 0 <= spool < board.threads.size, 0 <= visit < board.threads[spool].route.size
+  require 0 <= peg < board.pegs.size
+
+  thread = board.threads[spool]
+  (start, end) = (max(visit - 1, 0), min(visit + 2, thread.route.size))
+  removed = thread.route[start..end]
+  (grid, darkness) = (board.canvas.grid, thread.spool.darkness)
+  claim board.layout().moved(spool, visit, peg).error() == board.canvas.error_after(
+    board.pegs,
+    removed,
+    removed.with_item_at(visit - start, peg),
+    darkness,
+  )
+
+  splice = Splice.moving(thread.route, visit, peg)
+  error_after_splice(board, spool, splice)
+  ink_after_moving(grid, board.pegs, thread.route, visit, peg, darkness)
+  prove board.canvas.error_after(board.pegs, removed, splice.section, darkness)
+    == board.canvas.error_after(
+      board.pegs,
+      removed,
+      removed.with_item_at(visit - start, peg),
+      darkness,
+    )
+}
+
+// A stretch from a peg to itself lays no ink, so dropping it changes nothing.
+proof fn ink_after_moving(
+  grid: Grid,
+  pegs: [Peg],
+  route: [Int],
+  visit: Int,
+  peg: Int,
+  darkness: u8,
+) {
+  require 0 <= visit < route.size <= 1 << 48, 0 <= peg < pegs.size
+
+  (start, end) = (max(visit - 1, 0), min(visit + 2, route.size))
+  claim every cell: Int {
+    route_ink(grid, pegs, Splice.moving(route, visit, peg).section, darkness, cell)
+      == route_ink(grid, pegs, route[start..end].with_item_at(visit - start, peg), darkness, cell)
+  }
+
+  prove every cell: Int { stretch_ink(grid, pegs, peg, peg, darkness, cell) == 0 }
+}
