@@ -55,6 +55,10 @@ pub spec fn Board.layout_after(self, spool: Int, splice: Splice) -> Layout {
   @layout().rewound(spool, splice.spliced(@layout().route(spool)))
 }
 
+pub spec fn Board.only_grows_by_best(self, spool: Int, splice: Splice) -> Bool {
+  @layout().only_grows_by_best(spool, splice.spliced(@layout().route(spool)))
+}
+
 pub spec fn turns_on(threads: [Thread], peg: Int) -> Int {
   threads.sum(thread => visits_to(thread.route, peg))
 }

@@ -47,6 +47,10 @@ fn reroute_visit(edit board: Board, spool: Size, visit: Size) {
   claim board.is_like(old board)
   claim board.canvas.error < old board.canvas.error
     or (identical(board, old board) and layout.has_settled_visit(spool, visit))
+  claim every peg in 0..layout.pegs.size {
+    other = layout.moved(spool, visit, peg)
+    if other.fits() { board.layout().error() <= other.error() }
+  }
 
   pegs = helpful_pegs(board.gains_of_moving(spool, visit))
   for tried, peg in pegs {
@@ -65,6 +69,10 @@ fn helpful_pegs(gains: [Int]) -> List<Int> {
   claim every peg in result { 0 <= peg < gains.size and gains[peg] > 0 }
   claim every peg, gain in gains {
     if gain > 0 { result.has(peg) }
+  }
+
+  claim every i in 0..result.size {
+    every j in i..result.size { gains[result[i]] >= gains[result[j]] }
   }
 
   var pegs = List<Int>()

@@ -39,6 +39,7 @@ pub fn wind(picture: Picture, pegs: [Peg], spools: [Spool], max_rounds: Count = 
     and result.fits_pegs(pegs)
   claim result.has_true_preview(picture, pegs, spools) and result.has_true_error(picture)
   claim result.only_improved(picture)
+  claim before Board.try_splice(wound, spool, splice) { wound.only_grows_by_best(spool, splice) }
   claim result.has_true_stops(picture, pegs, spools)
   claim if result.ending is :settled { plan.layout_of(result, picture, pegs, spools).is_settled() }
   claim result.rounds <= max_rounds and (result.ending is :settled or result.rounds == max_rounds)
