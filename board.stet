@@ -1,7 +1,7 @@
 // The board with its threads on it. Every change to a thread goes through `Board.try_splice`, which
 // keeps the rules whatever a search proposes.
 
-import ./canvas { Canvas, route_ink, stretch_ink }
+import ./canvas { Canvas, part_has_less_ink, route_ink, stretch_ink }
 import ./layout { Layout, Strand }
 import ./pegs { Count, Peg, route_length, span_at, thread_needed }
 import ./picture { Grid, Picture }
@@ -68,13 +68,20 @@ pub spec fn ink_on(grid: Grid, pegs: [Peg], threads: [Thread], cell: Int) -> Int
 }
 
 pub fn Board.new(picture: Picture, pegs: [Peg], spools: [Spool]) -> Board {
-  canvas = Canvas(picture)
+  claim never panics except [canvas.too_many_cells]
+  claim result.picture == picture
+    and result.pegs == pegs
+    and result.errors == [canvas.bare_error(picture)]
+  claim result.threads.size == spools.size
+    and every i, thread in result.threads { thread.spool == spools[i] }
+
+  bare = Canvas(picture)
   Board {
     picture,
     pegs,
     threads: spools.map(spool => Thread { spool, route: [], length: 0 }),
-    errors: [canvas.error],
-    canvas,
+    errors: [bare.error],
+    canvas: bare,
     turns: List.filled(pegs.size, 0),
   }
 }
@@ -113,6 +120,7 @@ pub fn Board.extension(self, spool: Size, from: Int, to: Int) -> Splice {
 // the old stretches for a moment.
 pub fn Board.gains_of_moving(edit self, spool: Size, visit: Size) -> List<Int> {
   require spool < @threads.size, visit < @threads[spool].route.size
+  claim never panics except [canvas.too_much_ink]
   claim identical(self, old self)
   claim result.size == @pegs.size
   spec layout = (old self).layout()
@@ -125,6 +133,7 @@ pub fn Board.gains_of_moving(edit self, spool: Size, visit: Size) -> List<Int> {
 
   thread = @threads[spool]
   (start, end) = (max(visit - 1, 0), min(visit + 2, thread.route.size))
+  proof canvas_has_ink_of_part(self, spool, start, end)
   @canvas.gains_of_moving(@pegs, thread.route[start..end], visit - start, thread.spool.darkness)
 }
 
@@ -134,6 +143,8 @@ pub type Obstacle = peg_full | too_long
 // help.
 pub fn Board.obstacle(self, spool: Size, splice: Splice) -> Obstacle? {
   require spool < @threads.size, splice.end <= @threads[spool].route.size
+  proved require every peg in splice.section { 0 <= peg < @pegs.size }
+  claim never panics
   spec replaced = @threads[spool].route[splice.start..splice.end]
   claim (result is some(:peg_full)) == not @has_room(replaced, splice.section)
   claim (result is none)
@@ -150,11 +161,15 @@ pub fn Board.obstacle(self, spool: Size, splice: Splice) -> Obstacle? {
   removed = thread.route[splice.start..splice.end]
   overflows = splice.section.any(peg => {
     more_turns = splice.section.count(visit => visit == peg) - removed.count(visit => visit == peg)
-    @turns[peg] + more_turns > @pegs[peg].capacity
+    more_turns > @pegs[peg].capacity - @turns[peg]
   })
 
   if overflows { return :peg_full }
-  if thread.length_after(@pegs, splice) > thread.spool.length { :too_long } else { none }
+  if thread.extra_length(@pegs, splice) > thread.spool.length - thread.length {
+    :too_long
+  } else {
+    none
+  }
 }
 
 pub spec fn Board.has_room(self, removed: [Int], added: [Int]) -> Bool {
@@ -168,15 +183,22 @@ pub spec fn Board.has_thread(self, thread: Thread, removed: [Int], added: [Int])
   thread.length - thread_needed(@pegs, removed) + thread_needed(@pegs, added) <= thread.spool.length
 }
 
-fn Thread.length_after(self, pegs: [Peg], splice: Splice) -> Int {
-  @length
-    - route_length(pegs, @route[splice.start..splice.end])
-    + route_length(pegs, splice.section)
+fn Thread.extra_length(self, pegs: [Peg], splice: Splice) -> i128 {
+  proved require is_route(pegs.size, @route)
+    and every peg in splice.section { 0 <= peg < pegs.size }
+  require splice.end <= @route.size
+  claim never panics
+  claim result
+    == thread_needed(pegs, splice.section) - thread_needed(pegs, @route[splice.start..splice.end])
+  claim result.abs() <= 1 << 100
+
+  route_length(pegs, splice.section) - route_length(pegs, @route[splice.start..splice.end])
 }
 
 // Makes the splice if it fits and lowers the error, and says whether it did.
 pub fn Board.try_splice(edit self, spool: Size, splice: Splice) -> Bool {
   require spool < @threads.size, splice.joins(@pegs.size, @threads[spool].route)
+  claim never panics except [canvas.too_much_ink]
   claim @is_like(old self)
   claim if result { @errors == old @errors + [@canvas.error] } else { identical(self, old self) }
   spec after = (old self).layout_after(spool, splice)
@@ -184,6 +206,7 @@ pub fn Board.try_splice(edit self, spool: Size, splice: Splice) -> Bool {
   claim if result { identical(@layout(), after) }
 
   proof error_is_true(self)
+  proof canvas_has_ink_of_part(self, spool, splice.start, splice.end)
   proof error_after_splice(self, spool, splice)
   if @obstacle(spool, splice) is not none { return false }
 
@@ -204,6 +227,9 @@ fn Thread.spliced(self, grid: Grid, pegs: [Peg], splice: Splice) -> Thread {
   proved require is_route(pegs.size, @route) and is_route(pegs.size, splice.section)
   proved require @length == thread_needed(pegs, @route)
   spec removed = @route[splice.start..splice.end]
+  proved require @length - thread_needed(pegs, removed) + thread_needed(pegs, splice.section)
+    <= @spool.length
+  claim never panics
   claim result.spool == @spool and is_route(pegs.size, result.route)
   claim result.route == splice.spliced(@route)
   claim if @route.size != 1 { result.route.size != 1 }
@@ -226,10 +252,24 @@ fn Thread.spliced(self, grid: Grid, pegs: [Peg], splice: Splice) -> Thread {
 
   prove @route == @route[..splice.start] + removed + @route[splice.end..]
   proof stretch_sum_splice(@route, splice, (from, to) => span_at(pegs, from, to))
-  Thread { spool: @spool, route: splice.applied_to(@route), length: @length_after(pegs, splice) }
+
+  // The new length is a route's, so it isn't negative.
+  prove @length + @extra_length(pegs, splice) == thread_needed(pegs, splice.spliced(@route))
+  Thread {
+    spool: @spool,
+    route: splice.applied_to(@route),
+    length: Int(@length + @extra_length(pegs, splice)),
+  }
 }
 
 fn move_turns(edit turns: List<Int>, removed: [Int], added: [Int]) {
+  proved require (every peg in removed { 0 <= peg < turns.size })
+    and every peg in added { 0 <= peg < turns.size }
+  proved require every peg, count in turns {
+    count >= 0 and count - visits_to(removed, peg) + visits_to(added, peg) <= Int.max_value()
+  }
+
+  claim never panics
   claim turns.size == old turns.size
   claim every peg, count in old turns {
     turns[peg] == count - visits_to(removed, peg) + visits_to(added, peg)

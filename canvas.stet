@@ -2,9 +2,9 @@
 
 import parallel
 import ./line
-import ./pegs { Peg }
+import ./pegs { Count, Peg }
 import ./picture { Grid, Picture }
-import ./routes { stretch_sum }
+import ./routes { stretch_sum, stretch_sum_join }
 
 part gains, proofs/gains
 
@@ -14,13 +14,36 @@ pub data Cell { ink: u32, wanted: u8, importance: u8 }
 fn Cell.shade(self) -> Int { max(255 - Int(@ink), 0) }
 
 fn Cell.error(self) -> Int {
+  claim 0 <= result <= 1 << 24
+
   miss = @shade() - @wanted
   miss * miss * @importance
 }
 
-pub type Canvas { pub readonly grid: Grid, pub readonly cells: List<Cell>, pub readonly error: Int }
+// A cell's error is under 2^24, so the sum of this many fits in 64 bits.
+const max_cells = 1 << 38
+
+// These are the only two panics that `wind` can reach.
+fn too_many_cells(count: Int) -> never {
+  proved require count > 1 << 38
+
+  panic("the picture has too many cells to add up its error")
+}
+
+fn too_much_ink(ink: Int) -> never {
+  proved require ink >= 1 << 32
+
+  panic("over eight million stretches cross one cell")
+}
+
+pub type Canvas {
+  pub readonly grid: Grid,
+  pub readonly cells: List<Cell>,
+  pub readonly error: Count,
+}
   claim @cells.size == @grid.columns * @grid.rows
-  claim @error >= 0
+  claim @cells.size <= max_cells
+  claim @error <= 1 << 62
   claim @error
     == @cells.sum(cell => cell_error(shade_under(cell.ink), cell.wanted, cell.importance))
 
@@ -28,6 +51,7 @@ pub spec fn shade_under(ink: Int) -> Int { max(255 - ink, 0) }
 
 pub spec fn cell_error(shade: Int, wanted: Int, importance: Int) -> Int {
   claim if importance >= 0 { result >= 0 }
+  claim if 0 <= importance <= 255 and (shade - wanted).abs() <= 255 { result <= 1 << 24 }
 
   importance * (shade - wanted) * (shade - wanted)
 }
@@ -38,9 +62,11 @@ pub spec fn bare_error(picture: Picture) -> Int {
 }
 
 pub fn Canvas.new(picture: Picture) -> Canvas {
+  claim never panics except [too_many_cells]
   claim result.is_of(picture) and result.error == bare_error(picture)
   claim every cell in result.cells { cell.ink == 0 }
 
+  if picture.shades.size > max_cells { too_many_cells(picture.shades.size) }
   cells = List.filled_by(picture.shades.size, i => {
     Cell { ink: 0, wanted: picture.shades[i], importance: picture.importance[i] }
   })
@@ -80,6 +106,9 @@ pub table Stroke | sign: Int {
 
 // Draws each stretch of a route, or erases stretches that were drawn before.
 pub fn Canvas.paint(edit self, stroke: Stroke, pegs: [Peg], route: [Int], darkness: u8) {
+  proved require every peg in route { 0 <= peg < pegs.size }
+  proved require stroke is :draw or @has_ink_of(pegs, route, darkness)
+  claim never panics except [too_much_ink]
   claim @is_like(old self)
   claim every i, cell in old @cells {
     @cells[i].ink == cell.ink + stroke.sign * route_ink(@grid, pegs, route, darkness, i)
@@ -90,6 +119,13 @@ pub fn Canvas.paint(edit self, stroke: Stroke, pegs: [Peg], route: [Int], darkne
       @cells[i].ink
         == cell.ink
           + stroke.sign * route_ink(@grid, pegs, route[..min(next, route.size)], darkness, i)
+    }
+
+    prove every i in 0..@cells.size {
+      route_ink(@grid, pegs, route[..next + 1], darkness, i)
+        <= route_ink(@grid, pegs, route, darkness, i)
+    } by {
+      part_has_less_ink(@grid, pegs, route, 0, next + 1, darkness, i)
     }
 
     (from, to) = (pegs[route[next - 1]], pegs[route[next]])
@@ -105,6 +141,9 @@ pub fn Canvas.swap_if_better(
   added: [Int],
   darkness: u8,
 ) -> Bool {
+  proved require every peg in removed + added { 0 <= peg < pegs.size }
+  proved require @has_ink_of(pegs, removed, darkness)
+  claim never panics except [too_much_ink]
   claim @is_like(old self)
   spec new_error = (old self).error_after(pegs, removed, added, darkness)
   claim result == (new_error < old @error)
@@ -131,6 +170,9 @@ pub fn Canvas.swap_if_better(
 }
 
 fn Canvas.add_ink(edit self, crossed: [Int], ink: Int) {
+  proved require ink.abs() <= 510 and every at in crossed { 0 <= at < @cells.size }
+  proved require every i, cell in @cells { cell.ink + ink * crossed.count(at => at == i) >= 0 }
+  claim never panics except [too_much_ink]
   claim @is_like(old self)
   claim every i, cell in old @cells {
     @cells[i].ink == cell.ink + ink * crossed.count(at => at == i)
@@ -144,6 +186,7 @@ fn Canvas.add_ink(edit self, crossed: [Int], ink: Int) {
     }
 
     before = @cells[at]
+    if before.ink + ink > u32.max_value() { too_much_ink(before.ink + ink) }
     after = Cell { ..before, ink: u32(before.ink + ink) }
     @cells[at] = after
     @error += after.error() - before.error()
@@ -163,8 +206,44 @@ pub spec fn Canvas.is_like(self, other: Canvas) -> Bool {
   }
 }
 
+// Whether a route could be erased without leaving any cell with less than no ink.
+pub spec fn Canvas.has_ink_of(self, pegs: [Peg], route: [Int], darkness: u8) -> Bool {
+  every i, cell in @cells { route_ink(@grid, pegs, route, darkness, i) <= cell.ink }
+}
+
+pub proof fn part_has_less_ink(
+  grid: Grid,
+  pegs: [Peg],
+  route: [Int],
+  start: Int,
+  end: Int,
+  darkness: u8,
+  cell: Int,
+) {
+  require 0 <= start <= end <= route.size
+  claim route_ink(grid, pegs, route[start..end], darkness, cell)
+    <= route_ink(grid, pegs, route, darkness, cell)
+
+  prove route == route[..start] + route[start..end] + route[end..]
+
+  stretch_sum_join(
+    route[..start],
+    route[start..end],
+    (from, to) => stretch_ink(grid, pegs, from, to, darkness, cell),
+  )
+  stretch_sum_join(
+    route[..start] + route[start..end],
+    route[end..],
+    (from, to) => stretch_ink(grid, pegs, from, to, darkness, cell),
+  )
+  prove route_ink(grid, pegs, route[..start], darkness, cell) >= 0
+  prove route_ink(grid, pegs, route[end..], darkness, cell) >= 0
+}
+
 // The ink that a route's stretches lay on one cell.
 pub spec fn route_ink(grid: Grid, pegs: [Peg], route: [Int], darkness: u8, cell: Int) -> Int {
+  claim result >= 0
+
   stretch_sum(route, (from, to) => stretch_ink(grid, pegs, from, to, darkness, cell))
 }
 

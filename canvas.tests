@@ -28,6 +28,18 @@ test "a cell stops at black, and remembers the thread that's under it" {
   expect canvas.shades() == [55, 55, 255, 255]
 }
 
+test "a cell can take ink right up to its limit, and give it all back" {
+  var canvas = Canvas(Picture(grid, [0, 0, 0, 0], [1, 1, 1, 1]))
+  crossed = List.filled(Int(u32.max_value()) / 510, 0)
+  canvas.add_ink(crossed, 510)
+  canvas.add_ink([0], 255)
+  expect crossed.size > 8_000_000 and canvas.cells[0].ink == u32.max_value()
+
+  canvas.add_ink(crossed, -510)
+  canvas.add_ink([0], -250)
+  expect canvas.shades() == [250, 255, 255, 255]
+}
+
 type Number = Int where 0 <= it <= 2
 
 test "the shades, the error and a stretch's gain agree with the model" (

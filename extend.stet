@@ -1,6 +1,7 @@
 // Adds stretches to the ends of the threads, always taking the most helpful one that fits.
 
 import ./board { Board }
+import ./canvas
 import ./layout { Layout }
 
 // Why a thread goes no further.
@@ -15,6 +16,7 @@ type Next = stretch(Int, Int) | stop(Stop)
 // Winds each spool in turn as far as it will go, and returns why each one stopped.
 pub fn extend_threads(edit board: Board) -> List<Stop> {
   claim terminates
+  claim never panics except [canvas.too_much_ink]
   claim board.is_like(old board) and result.size == board.threads.size
   claim board.canvas.error < old board.canvas.error or identical(board, old board)
   claim every spool, stop in result { board.layout().stops_for(spool, stop) }
@@ -38,13 +40,14 @@ pub fn extend_threads(edit board: Board) -> List<Stop> {
       stops.push(extend_thread(edit board, spool))
     }
 
-    if board.canvas.error == error_before { return stops }
+    if board.canvas.error >= error_before { return stops }
   }
 }
 
 fn extend_thread(edit board: Board, spool: Size) -> Stop {
   require spool < board.threads.size
   claim terminates
+  claim never panics except [canvas.too_much_ink]
   claim board.is_like(old board)
   claim board.canvas.error < old board.canvas.error or identical(board, old board)
   claim board.layout().stops_for(spool, result)
@@ -54,19 +57,22 @@ fn extend_thread(edit board: Board, spool: Size) -> Stop {
     invariant board.canvas.error < old board.canvas.error or identical(board, old board)
     decreases board.canvas.error
 
+    error_before = board.canvas.error
     match next_stretch(board, spool) {
       :stop(stop) => return stop
       // allow(slow-guard): a splice is checked in time that depends only on its two pegs.
-      :stretch(from, to) => if not board.try_splice(spool, board.extension(spool, from, to)) {
-        panic("a stretch that fits and has a gain is accepted")
-      }
+      :stretch(from, to) => _ = board.try_splice(spool, board.extension(spool, from, to))
     }
+
+    // A stretch that fits and helps is always accepted.
+    if board.canvas.error >= error_before { never }
   }
 }
 
 // A thread that hasn't started may start at any peg. Ties go to the lowest peg numbers.
 fn next_stretch(board: Board, spool: Size) -> Next {
   require spool < board.threads.size
+  claim never panics
   spec layout = board.layout()
   claim match result {
     :stretch(from, to) => layout.is_best_stretch(spool, from, to)

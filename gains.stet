@@ -117,6 +117,9 @@ pub fn Canvas.gains_of_moving(
   darkness: u8,
 ) -> List<Int> {
   require (route.size == 2 and visit < 2) or (route.size == 3 and visit == 1)
+  proved require every peg in route { 0 <= peg < pegs.size }
+  proved require @has_ink_of(pegs, route, darkness)
+  claim never panics except [too_much_ink]
   claim identical(self, old self)
   claim result.size == pegs.size
   claim every peg, gain in result {

@@ -49,6 +49,8 @@ fn nearest(position: F64) -> Coordinate {
 
 // The distance between two pegs, rounded up so that a spool never comes up short.
 pub fn span(from: Peg, to: Peg) -> Int {
+  claim never panics
+  claim result <= 1 << 32
   claim result >= 0 and result * result >= squared_distance(from, to)
   claim result == 0 or (result - 1) * (result - 1) < squared_distance(from, to)
 
@@ -65,6 +67,8 @@ spec fn squared_distance(from: Peg, to: Peg) -> Int {
 
 // The thread that a route takes: a turn for each visit, and a span for each stretch.
 pub spec fn thread_needed(pegs: [Peg], route: [Int]) -> Int {
+  claim result >= 0
+
   route.sum(peg => turn_at(pegs, peg)) + stretch_sum(route, (from, to) => span_at(pegs, from, to))
 }
 
@@ -74,11 +78,16 @@ pub spec fn span_at(pegs: [Peg], from: Int, to: Int) -> Int {
   if pegs.get(from) is some(a) and pegs.get(to) is some(b) { span(a, b) } else { 0 }
 }
 
-pub fn route_length(pegs: [Peg], route: [Int]) -> Int {
-  claim result == thread_needed(pegs, route)
+pub fn route_length(pegs: [Peg], route: [Int]) -> i128 {
+  proved require every peg in route { 0 <= peg < pegs.size }
+  claim never panics
+  claim result == thread_needed(pegs, route) and 0 <= result <= route.size << 33
 
-  var length = 0
+  var length: i128 = 0
   for i, peg in route {
+    invariant 0 <= length <= i << 33
+    invariant length == thread_needed(pegs, route[..i])
+
     length += pegs[peg].turn_length
     if i > 0 { length += span(pegs[route[i - 1]], pegs[peg]) }
   }

@@ -1,9 +1,11 @@
 // Goes back over the threads, and moves each visit to a better peg if there is one.
 
 import ./board { Board }
+import ./canvas
 import ./routes { Splice }
 
 pub fn reroute_threads(edit board: Board) {
+  claim never panics except [canvas.too_much_ink]
   claim board.is_like(old board)
   claim board.canvas.error < old board.canvas.error
     or (identical(board, old board) and board.layout().is_settled())
@@ -23,6 +25,7 @@ pub fn reroute_threads(edit board: Board) {
 fn reroute_thread(edit board: Board, spool: Size) {
   require spool < board.threads.size
   spec layout = (old board).layout()
+  claim never panics except [canvas.too_much_ink]
   claim board.is_like(old board)
   claim board.canvas.error < old board.canvas.error
     or (identical(board, old board)
@@ -44,6 +47,7 @@ fn reroute_thread(edit board: Board, spool: Size) {
 fn reroute_visit(edit board: Board, spool: Size, visit: Size) {
   require spool < board.threads.size, visit < board.threads[spool].route.size
   spec layout = (old board).layout()
+  claim never panics except [canvas.too_much_ink]
   claim board.is_like(old board)
   claim board.canvas.error < old board.canvas.error
     or (identical(board, old board) and layout.has_settled_visit(spool, visit))

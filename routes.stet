@@ -9,7 +9,7 @@ pub spec fn stretch_sum(route: [Int], amount: fn(Int, Int) -> Int) -> Int {
 }
 
 // Joining two routes makes one more stretch, between them.
-proof fn stretch_sum_join(a: [Int], b: [Int], amount: fn(Int, Int) -> Int) {
+pub proof fn stretch_sum_join(a: [Int], b: [Int], amount: fn(Int, Int) -> Int) {
   claim stretch_sum(a + b, amount)
     == stretch_sum(a, amount)
       + stretch_sum(b, amount)
@@ -89,6 +89,7 @@ pub spec fn Splice.keeps_ends(self, route: [Int]) -> Bool {
 }
 
 pub fn Splice.applied_to(self, route: [Int]) -> List<Int> {
+  require @end <= route.size
   claim result == @spliced(route)
 
   var changed = copy route[..@start]

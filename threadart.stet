@@ -2,7 +2,11 @@
 
 pub module
 
+must only panic explicitly
+must terminate
+
 import ./board { Board }
+import ./canvas
 import ./extend { extend_threads }
 import ./pegs
 import ./picture
@@ -33,13 +37,19 @@ pub type Ending = plan.Ending
 pub fn wind(picture: Picture, pegs: [Peg], spools: [Spool], max_rounds: Count = 10) -> Plan
     uses Log {
   claim terminates
+  claim never panics except [canvas.too_many_cells, canvas.too_much_ink]
+  claim if picture.shades.size <= 1 << 38 { canvas.too_many_cells never called }
+
   claim result.windings.size == spools.size
   claim result.has_unbroken_threads(pegs)
     and result.fits_spools(pegs, spools)
     and result.fits_pegs(pegs)
   claim result.has_true_preview(picture, pegs, spools) and result.has_true_error(picture)
   claim result.only_improved(picture)
+
+  // Every change to a thread is a call of `try_splice`.
   claim before Board.try_splice(wound, spool, splice) { wound.only_grows_by_best(spool, splice) }
+
   claim result.has_true_stops(picture, pegs, spools)
   claim if result.ending is :settled { plan.layout_of(result, picture, pegs, spools).is_settled() }
   claim result.rounds <= max_rounds and (result.ending is :settled or result.rounds == max_rounds)
@@ -61,6 +71,7 @@ pub fn wind(picture: Picture, pegs: [Peg], spools: [Spool], max_rounds: Count = 
     if board.canvas.error == error_before { ending = :settled }
   }
 
+  prove board.threads.size == spools.size and stops.size == spools.size
   spec layout = board.layout()
   planned = Plan {
     windings: List.filled_by(spools.size, i => {

@@ -170,3 +170,22 @@ proof fn ink_after_moving(
 
   prove every cell: Int { stretch_ink(grid, pegs, peg, peg, darkness, cell) == 0 }
 }
+
+proof fn canvas_has_ink_of_part(board: Board, spool: Int, start: Int, end: Int) {
+  require 0 <= spool < board.threads.size
+
+  thread = board.threads[spool]
+
+  require 0 <= start <= end <= thread.route.size
+
+  (grid, darkness) = (board.canvas.grid, thread.spool.darkness)
+  claim board.canvas.has_ink_of(board.pegs, thread.route[start..end], darkness)
+
+  prove every i, cell in board.canvas.cells {
+    route_ink(grid, board.pegs, thread.route[start..end], darkness, i) <= cell.ink
+  } by {
+    part_has_less_ink(grid, board.pegs, thread.route, start, end, darkness, i)
+    prove route_ink(grid, board.pegs, thread.route, darkness, i)
+      <= ink_on(grid, board.pegs, board.threads, i)
+  }
+}
