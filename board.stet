@@ -1,7 +1,7 @@
 // The board with its threads on it. Every change to a thread goes through `Board.try_splice`, which
 // keeps the rules whatever a search proposes.
 
-import ./canvas { Canvas, part_has_less_ink, route_ink, stretch_ink }
+import ./canvas { Canvas, route_ink, stretch_ink }
 import ./layout { Layout, Strand }
 import ./pegs { Count, Peg, route_length, span_at, thread_needed }
 import ./picture { Grid, Picture }
@@ -250,7 +250,6 @@ fn Thread.spliced(self, grid: Grid, pegs: [Peg], splice: Splice) -> Thread {
     ink_after_splice(grid, pegs, @route, splice, @spool.darkness)
   }
 
-  prove @route == @route[..splice.start] + removed + @route[splice.end..]
   proof stretch_sum_splice(@route, splice, (from, to) => span_at(pegs, from, to))
 
   // The new length is a route's, so it isn't negative.

@@ -4,7 +4,7 @@ import parallel
 import ./line
 import ./pegs { Count, Peg }
 import ./picture { Grid, Picture }
-import ./routes { stretch_sum, stretch_sum_join }
+import ./routes { stretch_sum }
 
 part gains, proofs/gains
 
@@ -124,8 +124,6 @@ pub fn Canvas.paint(edit self, stroke: Stroke, pegs: [Peg], route: [Int], darkne
     prove every i in 0..@cells.size {
       route_ink(@grid, pegs, route[..next + 1], darkness, i)
         <= route_ink(@grid, pegs, route, darkness, i)
-    } by {
-      part_has_less_ink(@grid, pegs, route, 0, next + 1, darkness, i)
     }
 
     (from, to) = (pegs[route[next - 1]], pegs[route[next]])
@@ -209,35 +207,6 @@ pub spec fn Canvas.is_like(self, other: Canvas) -> Bool {
 // Whether a route could be erased without leaving any cell with less than no ink.
 pub spec fn Canvas.has_ink_of(self, pegs: [Peg], route: [Int], darkness: u8) -> Bool {
   every i, cell in @cells { route_ink(@grid, pegs, route, darkness, i) <= cell.ink }
-}
-
-pub proof fn part_has_less_ink(
-  grid: Grid,
-  pegs: [Peg],
-  route: [Int],
-  start: Int,
-  end: Int,
-  darkness: u8,
-  cell: Int,
-) {
-  require 0 <= start <= end <= route.size
-  claim route_ink(grid, pegs, route[start..end], darkness, cell)
-    <= route_ink(grid, pegs, route, darkness, cell)
-
-  prove route == route[..start] + route[start..end] + route[end..]
-
-  stretch_sum_join(
-    route[..start],
-    route[start..end],
-    (from, to) => stretch_ink(grid, pegs, from, to, darkness, cell),
-  )
-  stretch_sum_join(
-    route[..start] + route[start..end],
-    route[end..],
-    (from, to) => stretch_ink(grid, pegs, from, to, darkness, cell),
-  )
-  prove route_ink(grid, pegs, route[..start], darkness, cell) >= 0
-  prove route_ink(grid, pegs, route[end..], darkness, cell) >= 0
 }
 
 // The ink that a route's stretches lay on one cell.

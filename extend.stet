@@ -4,6 +4,8 @@ import ./board { Board }
 import ./canvas
 import ./layout { Layout }
 
+part proofs/extend
+
 // Why a thread goes no further.
 pub table Stop  | explanation: Str {
   nothing_helps | "no further stretch would improve the picture"
@@ -11,6 +13,7 @@ pub table Stop  | explanation: Str {
   pegs_full     | "every stretch that would help needs a peg that's full"
 }
 
+// A stretch holds the pegs that it goes from and to.
 type Next = stretch(Int, Int) | stop(Stop)
 
 // Winds each spool in turn as far as it will go, and returns why each one stopped.
@@ -24,15 +27,12 @@ pub fn extend_threads(edit board: Board) -> List<Stop> {
   // One spool's ink can make a stretch worthwhile for an earlier one, by blackening a cell that it
   // would have spoiled. So the reasons only count once a whole pass has added nothing.
   loop {
-    invariant board.is_like(old board)
-    invariant board.canvas.error < old board.canvas.error or identical(board, old board)
     decreases board.canvas.error
 
     spec before = board
     error_before = board.canvas.error
     var stops = List<Stop>()
     for spool in 0..board.threads.size {
-      invariant board.is_like(old board) and stops.size == spool
       invariant board.canvas.error < error_before
         or (identical(board, before)
           and every i, stop in stops { before.layout().stops_for(i, stop) })
@@ -53,8 +53,6 @@ fn extend_thread(edit board: Board, spool: Size) -> Stop {
   claim board.layout().stops_for(spool, result)
 
   loop {
-    invariant board.is_like(old board)
-    invariant board.canvas.error < old board.canvas.error or identical(board, old board)
     decreases board.canvas.error
 
     error_before = board.canvas.error
@@ -88,8 +86,6 @@ fn next_stretch(board: Board, spool: Size) -> Next {
   var next = Next.stop(:nothing_helps), best_gain = 0
   spec var witness = (0, 0)
   for from in first..end {
-    invariant is_so_far(layout, spool, from, 0, next, best_gain, witness)
-
     for to, gain in board.gains_of_extending(spool, from) {
       invariant is_so_far(layout, spool, from, to, next, best_gain, witness)
 
@@ -109,46 +105,4 @@ fn next_stretch(board: Board, spool: Size) -> Next {
   }
 
   next
-}
-
-spec fn is_earlier(a: Int, b: Int, from: Int, to: Int) -> Bool {
-  a < from or (a == from and b < to)
-}
-
-// Whether `next` is right for the stretches that come before the one between `from` and `to`.
-spec fn is_so_far(
-  layout: Layout,
-  spool: Int,
-  from: Int,
-  to: Int,
-  next: Next,
-  best_gain: Int,
-  witness: (Int, Int),
-) -> Bool {
-  (match next {
-    :stretch(a, b) => layout.helps(spool, a, b)
-      and layout.extended(spool, a, b).fits()
-      and is_earlier(a, b, from, to)
-      and best_gain == layout.error() - layout.extended(spool, a, b).error()
-    :stop(:nothing_helps) => best_gain == 0
-    :stop(:pegs_full) => best_gain == 0 and layout.helps(spool, witness.0, witness.1)
-    :stop(:out_of_thread) => best_gain == 0
-      and layout.helps(spool, witness.0, witness.1)
-      and layout.extended(spool, witness.0, witness.1).pegs_hold()
-  })
-    and every a in 0..layout.pegs.size {
-      every b in 0..layout.pegs.size {
-        other = layout.extended(spool, a, b)
-        if is_earlier(a, b, from, to) and layout.helps(spool, a, b) {
-          match next {
-            :stretch(c, d) => not other.fits()
-              or layout.error() - other.error() < best_gain
-              or (layout.error() - other.error() == best_gain and not is_earlier(a, b, c, d))
-            :stop(:nothing_helps) => false
-            :stop(:pegs_full) => not other.pegs_hold()
-            :stop(:out_of_thread) => not other.fits()
-          }
-        }
-      }
-    }
 }

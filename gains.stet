@@ -23,7 +23,6 @@ pub fn Canvas.gain(self, from: Peg, to: Peg, darkness: u8) -> Int {
   var gain = 0
   walk = line.Walk(@grid, from, to)
   for at in walk {
-    invariant _rest.grid == @grid
     invariant gain.abs() <= (walk.steps_left() - _rest.steps_left()) << 26
     invariant gain + @gain_ahead(_rest, ink) == @gain_ahead(walk, ink)
 
@@ -75,7 +74,6 @@ fn Canvas.gain_via(self, from: Peg, via: Peg, to: Peg, darkness: u8) -> Int {
   var correction = 0
   walk = line.Walk.near_bend(@grid, from, via, to)
   for at in walk {
-    invariant _rest.grid == @grid
     invariant correction.abs() <= (walk.steps_left() - _rest.steps_left()) << 27
     invariant correction + @correction_ahead(first, _rest, first_ink, ink)
       == @correction_ahead(first, walk, first_ink, ink)
@@ -143,17 +141,11 @@ pub fn Canvas.gains_of_moving(
   } by {
     spec moved = route.with_item_at(visit, peg)
     error_after_erasing(old self, lifted, pegs, route, moved, darkness)
-    if route.size == 3 {
-      prove moved == [route[0], peg, route[2]]
-    } else if visit == 1 {
-      prove moved == [route[0], peg]
-    } else {
-      prove moved == [peg, route[1]]
-      error_either_way(lifted, pegs, peg, route[1], darkness)
-    }
+
+    // The stretch from a first visit was scored from its other end.
+    if visit == 0 { error_either_way(lifted, pegs, peg, route[1], darkness) }
   }
 
   @paint(:draw, pegs, route, darkness)
-  prove @cells == old @cells
   gains.map(gain => gain - loss)
 }

@@ -80,8 +80,6 @@ pub fn cells(grid: Grid, from: Peg, to: Peg) -> List<Int> {
 
   var found = List<Int>()
   for at in Walk(grid, from, to) {
-    invariant _rest.grid == grid
-    invariant every cell in found { 0 <= cell < grid.columns * grid.rows }
     invariant every cell: Int {
       found.count(each => each == cell) + Int(_rest.will_visit(cell))
         == Int(darkens(grid, from, to, cell))
@@ -148,6 +146,8 @@ pub fn Walk.near_bend(grid: Grid, from: Peg, via: Peg, to: Peg) -> Walk {
     if darkens(grid, from, via, cell) { result.will_visit(cell) == darkens(grid, via, to, cell) }
   }
 
+  // `spread / sides` is about the sine of the angle between the two, so after `reach` they're more
+  // than a cell apart.
   (x1, y1, x2, y2) = (from.x - via.x, from.y - via.y, to.x - via.x, to.y - via.y)
   spread = (x1 * y2 - x2 * y1).abs()
   sides = max(x1.abs(), y1.abs()) * max(x2.abs(), y2.abs())
@@ -233,10 +233,6 @@ fn walk_forward(grid: Grid, is_wide: Bool, along: Axis, across: Axis, part: Axis
   position = 2 * across.start * run + ((2 * first + 1) * grid.cell_size - 2 * along.start) * rise
   slope = 2 * rise * grid.cell_size
 
-  prove -whole <= slope <= whole
-  prove whole >= 2
-  prove position.abs() <= 1 << 63
-  prove position.floor_div(whole).abs() <= 1 << 62
   walk = Walk {
     grid,
     is_wide,
@@ -249,7 +245,6 @@ fn walk_forward(grid: Grid, is_wide: Bool, along: Axis, across: Axis, part: Axis
     fraction_step: slope.floor_mod(whole),
   }
 
-  prove walk.lane * walk.whole + walk.fraction == position
   prove walk.lane_step * walk.whole + walk.fraction_step == slope
   prove every step in 0..step_count {
     every lane: Int {
@@ -260,14 +255,11 @@ fn walk_forward(grid: Grid, is_wide: Bool, along: Axis, across: Axis, part: Axis
           ))
     }
   } by {
+    // The position at each step is the height of the crossing, as `crosses_middle` works it out.
     spec twice_middle = (2 * step + 1) * grid.cell_size
     prove position + (step - first) * slope
       == (2 * along.end - twice_middle) * across.start
         + (twice_middle - 2 * along.start) * across.end
-    prove (first <= step < end) == part.has_middle(step, grid.cell_size)
-    prove walk.position_at(step) == position + (step - first) * slope
-    prove lane * whole == lane * grid.cell_size * (2 * (along.end - along.start))
-    prove (lane + 1) * whole == (lane + 1) * grid.cell_size * (2 * (along.end - along.start))
   }
 
   walk
@@ -302,13 +294,11 @@ pub Walk is Iterator {
     }
 
     while @step < @end {
-      invariant @grid == old @grid and @steps_left() <= (old self).steps_left()
       invariant every cell: Int { @will_visit(cell) == (old self).will_visit(cell) }
       decreases @steps_left()
 
       (step, lane) = (@step, @lane)
-      spec before = self
-      proof one_cell_per_step(before)
+      proof one_cell_per_step(self)
       @advance()
       if 0 <= lane < @lane_count() { return @cell_at(step, lane) }
     }

@@ -86,7 +86,6 @@ pub fn route_length(pegs: [Peg], route: [Int]) -> i128 {
   var length: i128 = 0
   for i, peg in route {
     invariant 0 <= length <= i << 33
-    invariant length == thread_needed(pegs, route[..i])
 
     length += pegs[peg].turn_length
     if i > 0 { length += span(pegs[route[i - 1]], pegs[peg]) }

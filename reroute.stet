@@ -10,16 +10,7 @@ pub fn reroute_threads(edit board: Board) {
   claim board.canvas.error < old board.canvas.error
     or (identical(board, old board) and board.layout().is_settled())
 
-  spec layout = board.layout()
-  for spool in 0..board.threads.size {
-    invariant board.is_like(old board)
-    invariant board.canvas.error < old board.canvas.error
-      or (identical(board, old board) and every done in 0..spool {
-        every visit in 0..layout.route(done).size { layout.has_settled_visit(done, visit) }
-      })
-
-    reroute_thread(edit board, spool)
-  }
+  for spool in 0..board.threads.size { reroute_thread(edit board, spool) }
 }
 
 fn reroute_thread(edit board: Board, spool: Size) {
@@ -33,11 +24,6 @@ fn reroute_thread(edit board: Board, spool: Size) {
 
   // Going backward, the visits that are still to do keep their positions when one is dropped.
   for visit in reverse 0..board.threads[spool].route.size {
-    invariant board.is_like(old board)
-    invariant board.canvas.error < old board.canvas.error
-      or (identical(board, old board)
-        and every done in visit..layout.route(spool).size { layout.has_settled_visit(spool, done) })
-
     // A drop can take the visit before it along, if that would be left with no stretch to make.
     if visit < board.threads[spool].route.size { reroute_visit(edit board, spool, visit) }
   }

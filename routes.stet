@@ -9,7 +9,7 @@ pub spec fn stretch_sum(route: [Int], amount: fn(Int, Int) -> Int) -> Int {
 }
 
 // Joining two routes makes one more stretch, between them.
-pub proof fn stretch_sum_join(a: [Int], b: [Int], amount: fn(Int, Int) -> Int) {
+proof fn stretch_sum_join(a: [Int], b: [Int], amount: fn(Int, Int) -> Int) {
   claim stretch_sum(a + b, amount)
     == stretch_sum(a, amount)
       + stretch_sum(b, amount)
@@ -113,6 +113,8 @@ pub proof fn stretch_sum_splice(route: [Int], splice: Splice, amount: fn(Int, In
   head = route[..splice.start]
   removed = route[splice.start..splice.end]
   tail = route[splice.end..]
+
+  // The route and the spliced route are each three pieces, joined.
   prove route == head + removed + tail
   stretch_sum_join(head, removed, amount)
   stretch_sum_join(head + removed, tail, amount)

@@ -60,6 +60,8 @@ pub fn wind(picture: Picture, pegs: [Peg], spools: [Spool], max_rounds: Count = 
   var rounds = 0, ending = Ending.round_limit
   while rounds < max_rounds and ending is not :settled {
     invariant board.is_like(bare) and stops.size == spools.size and rounds <= max_rounds
+
+    // Both kinds of reason are true of the board as each round leaves it.
     invariant every spool, stop in stops { board.layout().stops_for(spool, stop) }
     invariant if ending is :settled { board.layout().is_settled() }
     decreases max_rounds - rounds
@@ -71,7 +73,6 @@ pub fn wind(picture: Picture, pegs: [Peg], spools: [Spool], max_rounds: Count = 
     if board.canvas.error == error_before { ending = :settled }
   }
 
-  prove board.threads.size == spools.size and stops.size == spools.size
   spec layout = board.layout()
   planned = Plan {
     windings: List.filled_by(spools.size, i => {

@@ -111,17 +111,12 @@ proof fn error_after_extending(board: Board, spool: Int, from: Int, to: Int) {
     section: [from, to],
   }
 
-  prove splice.spliced(thread.route)
-    == if thread.route.size == 0 { [from, to] } else { thread.route + [to] }
   error_after_splice(board, spool, splice)
   removed = thread.route[splice.start..splice.end]
   prove every cell: Int {
     route_ink(grid, board.pegs, removed, darkness, cell)
       == route_ink(grid, board.pegs, [], darkness, cell)
   }
-
-  prove board.canvas.error_after(board.pegs, removed, [from, to], darkness)
-    == board.canvas.error_after(board.pegs, [], [from, to], darkness)
 }
 
 proof fn error_after_moving(board: Board, spool: Int, visit: Int, peg: Int) {
@@ -142,13 +137,6 @@ proof fn error_after_moving(board: Board, spool: Int, visit: Int, peg: Int) {
   splice = Splice.moving(thread.route, visit, peg)
   error_after_splice(board, spool, splice)
   ink_after_moving(grid, board.pegs, thread.route, visit, peg, darkness)
-  prove board.canvas.error_after(board.pegs, removed, splice.section, darkness)
-    == board.canvas.error_after(
-      board.pegs,
-      removed,
-      removed.with_item_at(visit - start, peg),
-      darkness,
-    )
 }
 
 // A stretch from a peg to itself lays no ink, so dropping it changes nothing.
@@ -167,8 +155,20 @@ proof fn ink_after_moving(
     route_ink(grid, pegs, Splice.moving(route, visit, peg).section, darkness, cell)
       == route_ink(grid, pegs, route[start..end].with_item_at(visit - start, peg), darkness, cell)
   }
+}
 
-  prove every cell: Int { stretch_ink(grid, pegs, peg, peg, darkness, cell) == 0 }
+proof fn part_has_less_ink(
+  grid: Grid,
+  pegs: [Peg],
+  route: [Int],
+  start: Int,
+  end: Int,
+  darkness: u8,
+  cell: Int,
+) {
+  require 0 <= start <= end <= route.size
+  claim route_ink(grid, pegs, route[start..end], darkness, cell)
+    <= route_ink(grid, pegs, route, darkness, cell)
 }
 
 proof fn canvas_has_ink_of_part(board: Board, spool: Int, start: Int, end: Int) {
@@ -185,7 +185,5 @@ proof fn canvas_has_ink_of_part(board: Board, spool: Int, start: Int, end: Int) 
     route_ink(grid, board.pegs, thread.route[start..end], darkness, i) <= cell.ink
   } by {
     part_has_less_ink(grid, board.pegs, thread.route, start, end, darkness, i)
-    prove route_ink(grid, board.pegs, thread.route, darkness, i)
-      <= ink_on(grid, board.pegs, board.threads, i)
   }
 }

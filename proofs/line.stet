@@ -28,6 +28,7 @@ proof fn near_both_lines(
   require (x1 * y - y1 * x).abs() <= size * side1, (x2 * y - y2 * x).abs() <= size * side2
   claim x.abs() * (x1 * y2 - x2 * y1).abs() <= 2 * size * side1 * side2
 
+  // This writes x in terms of the point's distances from the two lines.
   prove x * (x1 * y2 - x2 * y1) == x2 * (x1 * y - y1 * x) - x1 * (x2 * y - y2 * x)
 
   product_bound(x2, x1 * y - y1 * x, side2, size * side1)
