@@ -12,7 +12,7 @@
 4. Every change that's accepted lowers the error score, so the picture never gets worse.
 5. The preview is what the sequences make, and the score is that preview's score.
 6. Each stretch that's added is the most helpful one that fits.
-7. The work always stops, and the reason that I'm given is true.
+7. The work always stops, and the reason that I'm given is true. If I'm told that the plan is settled, moving or dropping one visit wouldn't improve it.
 
 ## Other rules
 - A spool's first stretch is the best one between any two pegs. After that it only grows at its far end, so its reason for stopping is about stretches from its last peg.

@@ -49,18 +49,31 @@ Thread has to cross the light parts to reach the dark ones, so pictures with ple
 This winds a portrait of 400 × 400 cells on 240 pegs, and saves picture.pgm, preview.pgm and winding.txt. It takes about 4 seconds on four cores. The plan is the same on any number of cores. slow/large.stet winds 1000 × 1000 cells on 500 pegs in under a minute.
 
 ## What's proved
-Every plan that `wind` returns keeps these rules.
+These hold for every call of `wind`, whatever the size of the job.
 - Each spool's sequence is one unbroken thread, which goes from one of your pegs to a different one at every step.
 - The length given is that sequence's stretches, each rounded up, plus its turns. It's no more than the spool has.
 - No peg takes more turns than it can hold, counting all the spools.
 - Every accepted change lowers the error. The history starts at the bare board's error, and ends at the preview's.
-- The preview is the darkness of exactly the stretches in the sequences. Which cells one stretch darkens, and by how much, is only tested.
-- `wind` never runs forever, and gives `:round_limit` only once it has made `max_rounds` rounds.
+- The preview is the darkness of exactly the stretches in the sequences. Each darkens just the cells that the rule above gives, by the amount that it gives.
+- A thread only ever grows by the most helpful stretch that fits, out of those from its last peg, or from any peg if it hasn't started. Ties go to the lowest peg numbers.
+- Each spool's `stop` is true of the finished plan, so no spool stops while a stretch that helps would fit.
+- When a visit is rerouted, it makes the most helpful move that fits. In a `:settled` plan, no single visit could be moved or dropped in a way that fits and lowers the error, however dark the thread is. A plan that ends with `:round_limit` may still have such moves, and no plan is promised to be the best possible.
+- `wind` never runs forever, and gives `:round_limit` only if `rounds` has reached `max_rounds`.
+- `wind` doesn't panic, short of running out of memory or reaching one of the two limits below.
+
+`Picture` accepts exactly the lists that are the right size. `Peg.ring` gives the number of pegs, the capacity and the turn length that you ask for.
+
+The claims are at the top of `wind`. plan.stet and layout.stet define most of their terms, and `darkens` and `ink_per_cell` in line.stet state the rule for a stretch.
 
 ## What's only tested
-The proofs would allow a plan that winds nothing. The rest is tested, mostly on small random jobs against a slow model that tries everything.
-- Each added stretch is the most helpful one that fits, and each spool's `stop` is true of the finished plan.
-- Rerouting improves plans, and `:settled` means that its last round changed nothing. No single visit in a settled plan could be usefully moved or dropped, but no plan is promised to be the best possible.
-- `Peg.ring`, the sheet of instructions, and that `wind` doesn't panic.
+- The order of the work: that spools are wound in the order given, that rerouting begins only when no stretch can be added, and that `rounds` counts the rounds. Small random jobs are compared with a slow model that tries everything.
+- That `Peg.ring` puts each peg at the whole position nearest to its place on the circle, and doesn't panic. Rings of up to 1,001 pegs are compared with a model that uses no floats.
+- The wording and layout of the sheet of instructions.
+- That the plan is the same on any number of cores. test/cores.sh compares 1, 2, 3 and 8, and the proofs take it that a parallel loop gives a plain loop's results.
+- That the picture looks right. The demo's thread has to take away nine tenths of the error.
 
-A number outside its type's range, such as a negative capacity, is checked at run time and panics. Test numbers from outside first, with `Count.of`, `Coordinate.of`, `Distance.of`, `Side.of` or `CellSize.of`.
+## What's checked at run time
+- A number outside its type's range, such as a negative capacity, panics. Test numbers from outside first, with `Count.of`, `Coordinate.of`, `Distance.of`, `Side.of` or `CellSize.of`.
+- `wind` panics if the picture has more than 2^38 cells, or if the darkness on one cell adds up to 2^32, which takes over eight million stretches across it.
+
+`stet add` reports 3 calls of `panic`, which are those two limits and one in `Peg.ring`. It also reports a few unproved guards, which the claims rule out, and `stet prove deps` checks that.
