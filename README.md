@@ -46,7 +46,7 @@ Thread has to cross the light parts to reach the dark ones, so pictures with ple
 ## The demo
     stet build demo/main.stet -o tmp/demo && cd tmp && ./demo
 
-This winds a portrait of 400 × 400 cells on 240 pegs, and saves picture.pgm, preview.pgm and winding.txt. It takes about 4 seconds on four cores. The plan is the same on any number of cores. slow/large.stet winds 1000 × 1000 cells on 500 pegs in under a minute.
+This winds a portrait of 400 × 400 cells on 240 pegs, and saves picture.pgm, preview.pgm and winding.txt. It takes about 4 to 7 seconds on four cores, depending on the machine. The plan is the same on any number of cores. slow/large.stet winds 1000 × 1000 cells on 500 pegs in one to two minutes.
 
 ## What's proved
 These hold for every call of `wind`, whatever the size of the job.
