@@ -230,3 +230,14 @@ test "a move is found though its two stretches blacken the same cell" {
   expect planned.error <= 106_894
   expect planned.ending == :settled and not job.can_reroute(routes_of(planned))
 }
+
+// Its length over its longer side is the square root of 2, so 100 shades become 141.
+test "a short diagonal stretch is no darker than its slant makes it" {
+  job = Job {
+    picture: Picture(Grid { columns: 3, rows: 3 }, List.filled(9, 0), List.filled(9, 1)),
+    pegs: [Peg { x: 0, y: 0, capacity: 1 }, Peg { x: 3, y: 3, capacity: 1 }],
+    spools: [Spool { length: 99, darkness: 100 }],
+  }
+
+  expect job.wound().preview == [114, 255, 255, 255, 114, 255, 255, 255, 114]
+}
