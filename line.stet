@@ -17,18 +17,31 @@ pub type Ink = Int where 0 <= it <= 2 * 255
 pub fn ink_per_cell(from: Peg, to: Peg, darkness: u8) -> Ink {
   claim never panics
 
-  // It's the whole number nearest to `darkness * span / side`, and a half rounds up.
-  spec side = max((to.x - from.x).abs(), (to.y - from.y).abs())
+  // It's the whole number nearest to `darkness * length / side`, and a half rounds up.
+  spec across = to.x - from.x
+  spec down = to.y - from.y
+  spec side = max(across.abs(), down.abs())
   claim if side == 0 {
     result == 0
   } else {
-    -side < 2 * (result * side - darkness * span(from, to)) <= side
+    is_nearest_root(result, darkness * darkness * (across * across + down * down), side * side)
+  }
+
+  // No stretch is lighter than a level one, or darker than a diagonal one.
+  claim if side > 0 {
+    darkness <= result and 1000 * result <= 1415 * darkness + 500
   }
 
   longer_side = max((to.x - from.x).abs(), (to.y - from.y).abs())
   if longer_side == 0 { return 0 }
   prove span(from, to) <= 2 * longer_side
   (Int(darkness) * span(from, to) + longer_side / 2) / longer_side
+}
+
+// Whether the square root of `top / bottom` is at least `root - 1/2`, and under `root + 1/2`.
+spec fn is_nearest_root(root: Int, top: Int, bottom: Int) -> Bool {
+  (low, high) = (max(2 * root - 1, 0), 2 * root + 1)
+  low * low * bottom <= 4 * top < high * high * bottom
 }
 
 pub spec fn ink_laid(grid: Grid, from: Peg, to: Peg, darkness: u8, cell: Int) -> Int {

@@ -24,7 +24,9 @@ test "only the part that's over the grid darkens it" {
 test "a slanting stretch is darker in each cell, since it lays more thread there" {
   expect ink_per_cell(peg_at(0, 0), peg_at(0, 900), 100) == 100
   expect ink_per_cell(peg_at(0, 0), peg_at(400, 300), 100) == 125
-  expect ink_per_cell(peg_at(0, 0), peg_at(1, 1), 255) == 510
+  expect ink_per_cell(peg_at(0, 0), peg_at(1, 1), 255) == 361
+  expect ink_per_cell(peg_at(0, 0), peg_at(10, 1), 100) == 100
+  expect ink_per_cell(peg_at(0, 0), peg_at(4, 3), 2) == 3  // A half rounds up.
 }
 
 fn agrees_with_model(grid: Grid, from: Peg, to: Peg, darkness: u8) -> Bool {

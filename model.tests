@@ -39,13 +39,16 @@ fn crosses_middle(a: (Int, Int), b: (Int, Int), column: Int, row: Int, size: i12
   row * size * scale <= height < (row + 1) * size * scale
 }
 
+// Counts up from `darkness` while `ink + 1/2` is no more than `darkness * length / side`. Both are
+// squared, so the length is never rounded.
 pub fn ink_between(a: Peg, b: Peg, darkness: u8) -> Int {
-  side = max(Int(a.x - b.x).abs(), Int(a.y - b.y).abs())
-  if side == 0 {
-    0
-  } else {
-    (2 * Int(darkness) * length_between(a, b) + side) / (2 * side)
-  }
+  (across, down) = (i128(a.x) - b.x, i128(a.y) - b.y)
+  side = max(across.abs(), down.abs())
+  if side == 0 { return 0 }
+  limit = 4 * Int(darkness).pow(2) * (across * across + down * down)
+  var ink = Int(darkness)
+  while (2 * ink + 1).pow(2) * side * side <= limit { ink += 1 }
+  ink
 }
 
 // One spool's thread on the board.

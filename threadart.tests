@@ -241,3 +241,20 @@ test "a short diagonal stretch is no darker than its slant makes it" {
 
   expect job.wound().preview == [114, 255, 255, 255, 114, 255, 255, 255, 114]
 }
+
+test "the same board in a finer unit gets the same pegs and preview, if there's thread enough" {
+  scale = each(2, 1000)
+  for seed in 0..100 {
+    drawn = random_job(seed)
+    job = Job { ..drawn, spools: drawn.spools.map(spool => Spool { ..spool, length: 1 << 40 }) }
+    grid = Grid { ..job.picture.grid, cell_size: job.picture.grid.cell_size * scale }
+    finer = Job {
+      picture: Picture(grid, job.picture.shades, job.picture.importance),
+      pegs: job.pegs.map(peg => Peg { ..peg, x: peg.x * scale, y: peg.y * scale }),
+      spools: job.spools,
+    }
+
+    (planned, finer_plan) = (job.wound(), finer.wound())
+    expect routes_of(planned) == routes_of(finer_plan) and planned.preview == finer_plan.preview
+  }
+}
