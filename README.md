@@ -74,6 +74,6 @@ The claims are at the top of `wind`. plan.stet and layout.stet define most of th
 
 ## What's checked at run time
 - A number outside its type's range, such as a negative capacity, panics. Test numbers from outside first, with `Count.of`, `Coordinate.of`, `Distance.of`, `Side.of` or `CellSize.of`.
-- `wind` panics if the picture has more than 2^38 cells, or if the darkness on one cell adds up to 2^32, which takes over eight million stretches across it.
+- `wind` panics if the picture has more than 2^38 cells, or if the darkness on one cell adds up to 2^32, which takes over eleven million stretches across it.
 
 `stet add` reports 3 calls of `panic`, which are those two limits and one in `Peg.ring`. It also reports a few unproved guards, which the claims rule out, and `stet prove deps` checks that.

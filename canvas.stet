@@ -33,7 +33,7 @@ fn too_many_cells(count: Int) -> never {
 fn too_much_ink(ink: Int) -> never {
   proved require ink >= 1 << 32
 
-  panic("over eight million stretches cross one cell")
+  panic("over eleven million stretches cross one cell")
 }
 
 pub type Canvas {
@@ -168,7 +168,7 @@ pub fn Canvas.swap_if_better(
 }
 
 fn Canvas.add_ink(edit self, crossed: [Int], ink: Int) {
-  proved require ink.abs() <= 510 and every at in crossed { 0 <= at < @cells.size }
+  proved require ink.abs() <= line.max_ink and every at in crossed { 0 <= at < @cells.size }
   proved require every i, cell in @cells { cell.ink + ink * crossed.count(at => at == i) >= 0 }
   claim never panics except [too_much_ink]
   claim @is_like(old self)

@@ -30,13 +30,14 @@ test "a cell stops at black, and remembers the thread that's under it" {
 
 test "a cell can take ink right up to its limit, and give it all back" {
   var canvas = Canvas(Picture(grid, [0, 0, 0, 0], [1, 1, 1, 1]))
-  crossed = List.filled(Int(u32.max_value()) / 510, 0)
-  canvas.add_ink(crossed, 510)
-  canvas.add_ink([0], 255)
-  expect crossed.size > 8_000_000 and canvas.cells[0].ink == u32.max_value()
+  (count, rest) = (Int(u32.max_value()) / line.max_ink, Int(u32.max_value()) % line.max_ink)
+  crossed = List.filled(count, 0)
+  canvas.add_ink(crossed, line.max_ink)
+  canvas.add_ink([0], rest)
+  expect count > 11_000_000 and canvas.cells[0].ink == u32.max_value()
 
-  canvas.add_ink(crossed, -510)
-  canvas.add_ink([0], -250)
+  canvas.add_ink(crossed, -line.max_ink)
+  canvas.add_ink([0], 5 - rest)
   expect canvas.shades() == [250, 255, 255, 255]
 }
 

@@ -4,14 +4,15 @@
 // crosses the middle of that column. A taller stretch does the same for rows. The arithmetic is
 // exact, so neither the direction of winding nor the machine makes a difference.
 
-import ./pegs { Coordinate, Peg, span }
+import ./pegs { Coordinate, Peg }
 import ./picture { CellSize, Grid, Side }
 
 part proofs/line
 
-// A slanting stretch lays up to 1.42 times as much thread in a cell as a level one, and rounding
-// its span up can take that to 2.
-pub type Ink = Int where 0 <= it <= 2 * 255
+// A diagonal stretch of the darkest thread lays 255 times the square root of 2.
+pub const max_ink = 361
+
+pub type Ink = Int where 0 <= it <= max_ink
 
 // How much darker a stretch makes each of its cells. For a level or upright one, that's `darkness`.
 pub fn ink_per_cell(from: Peg, to: Peg, darkness: u8) -> Ink {
@@ -32,10 +33,44 @@ pub fn ink_per_cell(from: Peg, to: Peg, darkness: u8) -> Ink {
     darkness <= result and 1000 * result <= 1415 * darkness + 500
   }
 
-  longer_side = max((to.x - from.x).abs(), (to.y - from.y).abs())
+  (width, height) = ((to.x - from.x).abs(), (to.y - from.y).abs())
+  longer_side = max(width, height)
   if longer_side == 0 { return 0 }
-  prove span(from, to) <= 2 * longer_side
-  (Int(darkness) * span(from, to) + longer_side / 2) / longer_side
+
+  // The length stays squared until the end, since rounding it would darken a short stretch.
+  top = i128(darkness) * darkness * (width * width + height * height)
+  bottom = longer_side * longer_side
+  prove bottom <= width * width + height * height <= 2 * bottom
+  prove darkness * darkness * bottom <= top <= 2 * darkness * darkness * bottom
+  ink = nearest_root(top, bottom)
+  proof root_is_between(ink, top, bottom, darkness)
+  ink
+}
+
+fn nearest_root(top: i128, bottom: Int) -> Ink {
+  proved require bottom > 0 and 0 <= top <= 2 * 255 * 255 * bottom
+  claim never panics
+  claim is_nearest_root(result, top, bottom)
+
+  quotient = Int(4 * top / bottom)
+  prove quotient <= 8 * 255 * 255
+  twice_root = quotient.isqrt()
+  prove twice_root <= 721
+  root = (twice_root + 1) / 2
+  spec low = max(2 * root - 1, 0)
+  prove low * low <= quotient < (2 * root + 1) * (2 * root + 1)
+  root
+}
+
+proof fn root_is_between(root: Int, top: Int, bottom: Int, least: Int) {
+  require bottom > 0, root >= 0, least >= 0, is_nearest_root(root, top, bottom)
+  require least * least * bottom <= top <= 2 * least * least * bottom
+  claim least <= root and 1000 * root <= 1415 * least + 500
+
+  low = max(2 * root - 1, 0)
+  prove 4 * least * least < (2 * root + 1) * (2 * root + 1)
+  prove low * low <= 8 * least * least
+  prove 1000 * low <= 2830 * least
 }
 
 // Whether the square root of `top / bottom` is at least `root - 1/2`, and under `root + 1/2`.

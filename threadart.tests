@@ -75,7 +75,7 @@ test "so is each stretch of a longer job, in which a spool runs out and the pegs
   check_plan(job, greedy)
 
   // A visit can only move to a peg that has room.
-  roomy = Job { ..job, pegs: job.pegs.map(peg => Peg { ..peg, capacity: 9 }) }
+  roomy = Job { ..job, pegs: job.pegs.map(peg => Peg { ..peg, capacity: 6 }) }
   planned = roomy.wound()
   check_plan(roomy, planned)
   expect planned.error < roomy.wound(max_rounds: 0).error
@@ -176,7 +176,7 @@ test "rerouting carries on from the greedy plan, and keeps the rules after every
   expect improved >= 30
 }
 
-// There's room for 42 turns at most, and a stretch lays at most 6 on a cell, so none turns black.
+// There's room for 42 turns at most, and a stretch lays at most 4 on a cell, so none turns black.
 fn faint_job(seed: Int) -> Job {
   drawn = random_job(seed)
   shades = drawn.picture.shades.map(shade => 255 - shade % 12)
@@ -203,7 +203,7 @@ fn dark_job(seed: Int) -> Job {
 test "a settled plan has no visit that could be moved or dropped, in faint or dark thread" {
   is_faint = each(true, false)
   var improvable = 0
-  for seed in 0..600 {
+  for seed in 0..800 {
     job = if is_faint { faint_job(seed) } else { dark_job(seed) }
     planned = job.wound()
     expect planned.ending == :settled and not job.can_reroute(routes_of(planned))
