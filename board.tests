@@ -51,3 +51,18 @@ test "a section has to meet the rest of the route" {
   expect not splice(4, 4, [0, 1]).joins(4, route) and not splice(3, 5, [3, 0]).joins(4, route)
   expect not splice(0, 4, [2]).joins(4, route)
 }
+
+// A black strip that's one cell high, with a peg on each border between two cells.
+fn black_strip(columns: picture.Side) -> Board {
+  strip = Picture(Grid { columns, rows: 1 }, List.filled(columns, 0), List.filled(columns, 1))
+  row = List.filled_by(columns + 1, x => Peg { x, y: 0, capacity: 1 })
+  Board(strip, row, [Spool { length: columns, darkness: 255 }])
+}
+
+// This takes a second or two, and minutes if each stretch takes time for those before it.
+test "a very long thread grows as quickly as a short one" {
+  count = 1_000_000
+  var board = black_strip(count)
+  for peg in 0..count { expect board.try_splice(0, board.extension(0, peg, peg + 1)) }
+  expect board.threads[0].length == count and board.canvas.error == 0
+}
