@@ -52,17 +52,27 @@ test "a section has to meet the rest of the route" {
   expect not splice(0, 4, [2]).joins(4, route)
 }
 
-// A black strip that's one cell high, with a peg on each border between two cells.
+// A black strip that's one cell high, with a peg on each border between two cells. The thread is so
+// faint that more of it always helps.
 fn black_strip(columns: picture.Side) -> Board {
   strip = Picture(Grid { columns, rows: 1 }, List.filled(columns, 0), List.filled(columns, 1))
   row = List.filled_by(columns + 1, x => Peg { x, y: 0, capacity: 1 })
-  Board(strip, row, [Spool { length: columns, darkness: 255 }])
+  Board(strip, row, [Spool { length: 2 * columns, darkness: 1 }])
 }
 
-// This takes a second or two, and minutes if each stretch takes time for those before it.
-test "a very long thread grows as quickly as a short one" {
-  count = 1_000_000
-  var board = black_strip(count)
-  for peg in 0..count { expect board.try_splice(0, board.extension(0, peg, peg + 1)) }
-  expect board.threads[0].length == count and board.canvas.error == 0
+// This takes a few seconds, and minutes if a change takes time for the rest of the route.
+test "a very long thread is as quick to extend, reroute or leave alone as a short one" {
+  count = 500_000
+  var board = black_strip(2 * count + 1)
+  for i in 0..count {
+    expect board.try_splice(0, board.extension(0, 2 * i, 2 * i + 2))
+  }
+
+  // Every other visit overshoots the next one, and is then refused its way back.
+  for visit in 1..count by 2 {
+    expect board.try_splice(0, Splice.moving(board.threads[0].route, visit, 2 * visit + 3))
+    expect not board.try_splice(0, Splice.moving(board.threads[0].route, visit, 2 * visit))
+  }
+
+  expect board.threads[0].route.size == count + 1 and board.threads[0].length == 3 * count
 }
