@@ -217,48 +217,49 @@ pub fn Board.try_splice(edit self, spool: Size, splice: Splice) -> Bool {
   }
 
   move_turns(edit @turns, removed, splice.section)
-  @threads[spool] = thread.spliced(@canvas.grid, @pegs, splice)
+  @threads[spool].apply(@canvas.grid, @pegs, splice)
   @errors.push(@canvas.error)
   true
 }
 
-fn Thread.spliced(self, grid: Grid, pegs: [Peg], splice: Splice) -> Thread {
+// This edits the route in place, since a copy for each change would make a long thread slow.
+fn Thread.apply(edit self, grid: Grid, pegs: [Peg], splice: Splice) {
   proved require splice.end <= @route.size and splice.keeps_ends(@route)
   proved require is_route(pegs.size, @route) and is_route(pegs.size, splice.section)
   proved require @length == thread_needed(pegs, @route)
-  spec removed = @route[splice.start..splice.end]
-  proved require @length - thread_needed(pegs, removed) + thread_needed(pegs, splice.section)
+  proved require @length
+      - thread_needed(pegs, @route[splice.start..splice.end])
+      + thread_needed(pegs, splice.section)
     <= @spool.length
+  spec before = old self
+  spec removed = before.route[splice.start..splice.end]
   claim never panics
-  claim result.spool == @spool and is_route(pegs.size, result.route)
-  claim result.route == splice.spliced(@route)
-  claim if @route.size != 1 { result.route.size != 1 }
-  claim result.length == thread_needed(pegs, result.route)
-  claim result.length
-    == @length - thread_needed(pegs, removed) + thread_needed(pegs, splice.section)
+  claim @spool == before.spool and is_route(pegs.size, @route)
+  claim @route == splice.spliced(before.route)
+  claim if before.route.size != 1 { @route.size != 1 }
+  claim @length == thread_needed(pegs, @route)
+  claim @length
+    == before.length - thread_needed(pegs, removed) + thread_needed(pegs, splice.section)
   claim every peg: Int {
-    visits_to(result.route, peg)
-      == visits_to(@route, peg) - visits_to(removed, peg) + visits_to(splice.section, peg)
+    visits_to(@route, peg)
+      == visits_to(before.route, peg) - visits_to(removed, peg) + visits_to(splice.section, peg)
   }
 
   claim every cell: Int {
-    route_ink(grid, pegs, result.route, @spool.darkness, cell)
-      == route_ink(grid, pegs, @route, @spool.darkness, cell)
+    route_ink(grid, pegs, @route, @spool.darkness, cell)
+      == route_ink(grid, pegs, before.route, @spool.darkness, cell)
         - route_ink(grid, pegs, removed, @spool.darkness, cell)
         + route_ink(grid, pegs, splice.section, @spool.darkness, cell)
   } by {
-    ink_after_splice(grid, pegs, @route, splice, @spool.darkness)
+    ink_after_splice(grid, pegs, before.route, splice, @spool.darkness)
   }
 
   proof stretch_sum_splice(@route, splice, (from, to) => span_at(pegs, from, to))
 
   // The new length is a route's, so it isn't negative.
   prove @length + @extra_length(pegs, splice) == thread_needed(pegs, splice.spliced(@route))
-  Thread {
-    spool: @spool,
-    route: splice.applied_to(@route),
-    length: Int(@length + @extra_length(pegs, splice)),
-  }
+  @length = Int(@length + @extra_length(pegs, splice))
+  @route.replace_range(splice.start, splice.end, splice.section)
 }
 
 fn move_turns(edit turns: List<Int>, removed: [Int], added: [Int]) {

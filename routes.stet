@@ -88,16 +88,6 @@ pub spec fn Splice.keeps_ends(self, route: [Int]) -> Bool {
     and (@end == route.size or @section[@section.size - 1] == route[@end - 1])
 }
 
-pub fn Splice.applied_to(self, route: [Int]) -> List<Int> {
-  require @end <= route.size
-  claim result == @spliced(route)
-
-  var changed = copy route[..@start]
-  changed.extend(@section)
-  changed.extend(route[@end..])
-  changed
-}
-
 pub spec fn Splice.spliced(self, route: [Int]) -> [Int] {
   if @end > route.size { route } else { route[..@start] + @section + route[@end..] }
 }

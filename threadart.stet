@@ -6,7 +6,7 @@ must only panic explicitly
 must terminate
 
 import ./board { Board }
-import ./canvas
+import ./canvas { error_of_preview }
 import ./extend { extend_threads }
 import ./pegs
 import ./picture
@@ -74,6 +74,7 @@ pub fn wind(picture: Picture, pegs: [Peg], spools: [Spool], max_rounds: Count = 
   }
 
   spec layout = board.layout()
+  spec inked = board.canvas
   planned = Plan {
     windings: List.filled_by(spools.size, i => {
       Winding { pegs: board.threads[i].route, length: board.threads[i].length, stop: stops[i] }
@@ -85,6 +86,8 @@ pub fn wind(picture: Picture, pegs: [Peg], spools: [Spool], max_rounds: Count = 
     ending,
   }
 
+  // The proof of `has_true_error` takes a minute without this.
+  proof error_of_preview(inked, picture, planned.preview)
   prove plan.layout_of(planned, picture, pegs, spools).strands == layout.strands
   prove identical(plan.layout_of(planned, picture, pegs, spools), layout)
   planned

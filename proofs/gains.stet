@@ -6,6 +6,14 @@ proof fn error_by_index(canvas: Canvas) {
   claim canvas.error == range_list(0, canvas.cells.size).sum(i => canvas.cells[i].error_with(0))
 }
 
+pub proof fn error_of_preview(canvas: Canvas, picture: Picture, preview: [u8]) {
+  require canvas.is_of(picture), preview.size == canvas.cells.size
+  require every i, shade in preview { shade == shade_under(canvas.cells[i].ink) }
+  claim canvas.error == range_list(0, preview.size).sum(cell => {
+    cell_error(preview[cell], picture.shades[cell], picture.importance[cell])
+  })
+}
+
 proof fn gain_of_one(canvas: Canvas, pegs: [Peg], from: Int, to: Int, darkness: u8) {
   require 0 <= from < pegs.size, 0 <= to < pegs.size
   claim canvas.error - canvas.error_after(pegs, [], [from, to], darkness)
