@@ -38,6 +38,9 @@ pub type Board {
   claim @errors.last() == @canvas.error
     and every i in 1..@errors.size { @errors[i] < @errors[i - 1] }
 
+  // No other method changes a thread, so none gets around what `wind` claims of `try_splice`.
+  claim every method except [try_splice] { @threads == old @threads }
+
 pub spec fn Board.layout(self) -> Layout {
   opaque
 
