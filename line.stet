@@ -41,36 +41,20 @@ pub fn ink_per_cell(from: Peg, to: Peg, darkness: u8) -> Ink {
   top = i128(darkness) * darkness * (width * width + height * height)
   bottom = longer_side * longer_side
   prove bottom <= width * width + height * height <= 2 * bottom
-  prove darkness * darkness * bottom <= top <= 2 * darkness * darkness * bottom
   ink = nearest_root(top, bottom)
   proof root_is_between(ink, top, bottom, darkness)
   ink
 }
 
+// The whole number nearest to the square root of `top / bottom`.
 fn nearest_root(top: i128, bottom: Int) -> Ink {
   proved require bottom > 0 and 0 <= top <= 2 * 255 * 255 * bottom
   claim never panics
   claim is_nearest_root(result, top, bottom)
 
-  quotient = Int(4 * top / bottom)
-  prove quotient <= 8 * 255 * 255
-  twice_root = quotient.isqrt()
-  prove twice_root <= 721
-  root = (twice_root + 1) / 2
-  spec low = max(2 * root - 1, 0)
-  prove low * low <= quotient < (2 * root + 1) * (2 * root + 1)
-  root
-}
-
-proof fn root_is_between(root: Int, top: Int, bottom: Int, least: Int) {
-  require bottom > 0, root >= 0, least >= 0, is_nearest_root(root, top, bottom)
-  require least * least * bottom <= top <= 2 * least * least * bottom
-  claim least <= root and 1000 * root <= 1415 * least + 500
-
-  low = max(2 * root - 1, 0)
-  prove 4 * least * least < (2 * root + 1) * (2 * root + 1)
-  prove low * low <= 8 * least * least
-  prove 1000 * low <= 2830 * least
+  twice_root = Int(4 * top / bottom).isqrt()
+  prove twice_root < 2 * max_ink
+  (twice_root + 1) / 2
 }
 
 // Whether the square root of `top / bottom` is at least `root - 1/2`, and under `root + 1/2`.

@@ -1,4 +1,4 @@
-// The geometry that a Walk relies on.
+// The geometry that a Walk and the ink of a stretch rely on.
 
 part of line
 
@@ -64,4 +64,11 @@ proof fn one_cell_per_step(walk: Walk) {
     (walk.will_visit(cell) and walk.place_of(cell).0 == walk.step)
       == (0 <= walk.lane < walk.lane_count() and cell == walk.cell_at(walk.step, walk.lane))
   }
+}
+
+// The square root of 2 is under 1.415.
+proof fn root_is_between(root: Int, top: Int, bottom: Int, least: Int) {
+  require bottom > 0, root >= 0, least >= 0, is_nearest_root(root, top, bottom)
+  require least * least * bottom <= top <= 2 * least * least * bottom
+  claim least <= root and 1000 * root <= 1415 * least + 500
 }
