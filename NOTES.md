@@ -3,7 +3,8 @@
 ## Open questions
 - **Do the spools take turns?** SPEC.md doesn't say. They are wound one after another, in the order given, as a person would wind them. So "the best stretch" is the best one for the spool in hand.
 - **What is a turn?** Every visit to a peg counts as one, including the knots at a thread's two ends, and the turns of all the spools add up.
-- **May a stretch be repeated?** Yes. A second thread between the same two pegs counts as being as dark as the first, though on a real board it may hide behind it.
+- **May a stretch be repeated?** Yes. A second thread between the same two pegs counts as being as dark as the first, though on a real board it may hide behind it. About 3% of the demo's stretches are repeats, so its preview is a little darker than the board may be.
+- **Should a thread also grow at its start, or cross white to reach more of the picture?** It does neither, so it can stop with `:nothing_helps` and `:settled` while much is undrawn. A black L on three pegs comes out whole if its corner is peg 1, but as one arm if its corner is peg 0, since the first stretch goes from the lower number. Drawings of ten joined lines kept 8% to 87% of their error. Growing at both ends would finish the L, but a stretch would no longer be chosen from where the last one ended. Crossing white would mean accepting a change that raises the error, unless two stretches counted as one change.
 
 ## Rules that must always hold
 1. I can wind each spool without cutting it: every stretch starts at the peg where the last one ended, and goes to another peg that I have.

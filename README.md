@@ -39,14 +39,14 @@ Positions and lengths are whole numbers in any one unit, measured right and down
 | `rounds`, `ending` | How many rounds of rerouting were made, and why no more: `:settled` or `:round_limit`. |
 | `instructions()` | All the sequences as a sheet to wind from. |
 
-A stretch darkens one cell in each column whose middle it crosses, or in each row if it's taller than it's wide. A slanting stretch lays more thread in each cell, so its darkness is multiplied by its length over its longer side, to the nearest shade. Darkness adds up until a cell is black.
+A stretch darkens one cell in each column whose middle it crosses, or in each row if it's taller than it's wide. A slanting stretch lays more thread in each cell, so its darkness is multiplied by its exact length over its longer side, to the nearest shade. Darkness adds up until a cell is black.
 
-Thread has to cross the light parts to reach the dark ones, so pictures with plenty of middle gray work best. If a spool stops early with `:nothing_helps`, darken the picture or lower the background's importance.
+Thread has to cross the light parts to reach the dark ones, so pictures with plenty of middle gray work best. If a spool stops early with `:nothing_helps`, darken the picture or lower the background's importance. That reason only means that no stretch from the thread's last peg helps, so a few lines on white may be left half drawn. Each further spool starts afresh at the best stretch that's left.
 
 ## The demo
     stet build demo/main.stet -o tmp/demo && cd tmp && ./demo
 
-This winds a portrait of 400 × 400 cells on 240 pegs, and saves picture.pgm, preview.pgm and winding.txt. It takes about 4 to 7 seconds on four cores, depending on the machine. The plan is the same on any number of cores. slow/large.stet winds 1000 × 1000 cells on 500 pegs in one to two minutes.
+This winds a portrait of 400 × 400 cells on 240 pegs, and saves picture.pgm, preview.pgm and winding.txt. It takes about 4 to 8 seconds on four cores, depending on the machine. The plan is the same on any number of cores. slow/large.stet winds 1000 × 1000 cells on 500 pegs in one to two minutes.
 
 ## What's proved
 These hold for every call of `wind`, whatever the size of the job.
@@ -56,17 +56,18 @@ These hold for every call of `wind`, whatever the size of the job.
 - Every accepted change lowers the error. The history starts at the bare board's error, and ends at the preview's.
 - The preview is the darkness of exactly the stretches in the sequences. Each darkens just the cells that the rule above gives, by the amount that it gives.
 - A thread only ever grows by the most helpful stretch that fits, out of those from its last peg, or from any peg if it hasn't started. Ties go to the lowest peg numbers.
-- Each spool's `stop` is true of the finished plan, so no spool stops while a stretch that helps would fit.
+- Each spool's `stop` is true of the finished plan, so no spool stops while a stretch from its last peg would help and fit. One from another peg still might, unless the spool is unused.
 - When a visit is rerouted, it makes the most helpful move that fits. In a `:settled` plan, no single visit could be moved or dropped in a way that fits and lowers the error, however dark the thread is. A plan that ends with `:round_limit` may still have such moves, and no plan is promised to be the best possible.
 - `wind` never runs forever, and gives `:round_limit` only if `rounds` has reached `max_rounds`.
 - `wind` doesn't panic, short of running out of memory or reaching one of the two limits below.
 
 `Picture` accepts exactly the lists that are the right size. `Peg.ring` gives the number of pegs, the capacity and the turn length that you ask for.
 
-The claims are at the top of `wind`. plan.stet and layout.stet define most of their terms, and `darkens` and `ink_per_cell` in line.stet state the rule for a stretch.
+The claims are at the top of `wind`, apart from the one about the most helpful move, which is on `reroute_visit`. plan.stet and layout.stet define most of their terms, and `darkens` and `ink_per_cell` in line.stet state the rule for a stretch.
 
 ## What's only tested
 - The order of the work: that spools are wound in the order given, that rerouting begins only when no stretch can be added, and that `rounds` counts the rounds. Small random jobs are compared with a slow model that tries everything.
+- That adding a stretch or moving a visit takes no longer on a very long thread. A test winds and reroutes 500,000 stretches.
 - That `Peg.ring` puts each peg at the whole position nearest to its place on the circle, and doesn't panic. Rings of up to 1,001 pegs are compared with a model that uses no floats.
 - The wording and layout of the sheet of instructions.
 - That the plan is the same on any number of cores. test/cores.sh compares 1, 2, 3 and 8, and the proofs take it that a parallel loop gives a plain loop's results.
