@@ -1,26 +1,31 @@
 # Notes
 
 ## Open questions
-- **Do the spools take turns?** SPEC.md doesn't say. They are wound one after another, in the order given, as a person would wind them. So "the best stretch" is the best one for the spool in hand.
-- **What is a turn?** Every visit to a peg counts as one, including the knots at a thread's two ends, and the turns of all the spools add up.
-- **May a stretch be repeated?** Yes. A second thread between the same two pegs counts as being as dark as the first, though on a real board it may hide behind it. About 3% of the demo's stretches are repeats, so its preview is a little darker than the board may be.
-- **Should a thread also grow at its start, or cross white to reach more of the picture?** It does neither, so it can stop with `:nothing_helps` and `:settled` while much is undrawn. A black L on three pegs comes out whole if its corner is peg 1, but as one arm if its corner is peg 0, since the first stretch goes from the lower number. Drawings of ten joined lines kept 8% to 87% of their error. Growing at both ends would finish the L, but a stretch would no longer be chosen from where the last one ended. Crossing white would mean accepting a change that raises the error, unless two stretches counted as one change.
+There are none.
 
 ## Rules that must always hold
 1. I can wind each spool without cutting it: every stretch starts at the peg where the last one ended, and goes to another peg that I have.
 2. I never run out of thread: the length that I'm told is the length that the sequence takes, and it's no more than the spool has.
 3. No peg takes more turns than it can hold, counting all the spools.
 4. Every change that's accepted lowers the error score, so the picture never gets worse.
-5. The preview is what the sequences make, and the score is that preview's score.
-6. Each stretch that's added is the most helpful one that fits.
+5. If I wind the spools in the order listed, on a board of the shade that I gave, I get the preview. The score is that preview's score.
+6. Each stretch that's added is the most helpful one that fits, judged by the whole preview with all its layers.
 7. The work always stops, and the reason that I'm given is true. If I'm told that the plan is settled, moving or dropping one visit wouldn't improve it.
+8. No cell is ever lighter than the lightest of my board and threads, or darker than the darkest.
+9. With black thread on a white board, my plans and sheets are exactly as they were before there were shades.
 
 ## Other rules
-- A spool's first stretch is the best one between any two pegs. After that it only grows at its far end, so its reason for stopping is about stretches from its last peg.
+- Spools are wound one after another, in the order given, so "the best stretch" is the best one for the spool in hand.
+- Every visit to a peg is a turn, including the knots at a thread's two ends. All the spools share each peg's capacity, whatever their layers.
+- A stretch may be repeated, and counts in full each time, though on a real board it may hide behind the first.
+- A spool's first stretch is the best one between any two pegs. After that it only grows at its far end, so its reason for stopping is about stretches from its last peg. It never takes a stretch that doesn't help in order to reach one that does.
 - Among equally helpful stretches, the one with the lowest peg numbers wins. A change that leaves the error as it was is refused.
 - A spool that has stopped goes on again if a later spool, or rerouting, makes another stretch worthwhile.
+- A spool that goes on again, or is rerouted, stays in its own layer, beneath the later ones. A stretch that they would wholly hide doesn't help.
+- Only the list of spools decides the layers, so a spool of another shade parts two layers even if it goes unused.
+- The sheet gives the board's shade and every spool's if the board isn't 255 or any spool isn't 0, even one that's unused. Otherwise it gives no shades.
 - A spool is `:out_of_thread` if more thread alone would let it go on, and `:pegs_full` if every helpful stretch needs a full peg, however much thread is left.
 - Rerouting moves one visit to another peg or drops it, and may leave a spool unused. It takes the most helpful move that fits, and never adds a visit in the middle.
-- A stretch that ends exactly on the middle of a column or row darkens it at its left or top end, and not at the other. One that crosses on the border of two cells darkens the lower or the right one.
+- A stretch that ends exactly on the middle of a column or row covers it at its left or top end, and not at the other. One that crosses on the border of two cells covers the lower or the right one.
 - Pegs are points: a stretch may pass over other pegs, and two pegs may stand in the same place.
 - An empty picture, or too few pegs or spools, gives a plan with nothing to wind, and isn't an error.
