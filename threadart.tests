@@ -1,3 +1,4 @@
+import crc
 import random
 import ./model { Job }
 
@@ -257,4 +258,18 @@ test "the same board in a finer unit gets the same pegs and preview, if there's 
     (planned, finer_plan) = (job.wound(), finer.wound())
     expect routes_of(planned) == routes_of(finer_plan) and planned.preview == finer_plan.preview
   }
+}
+
+// The checksum was taken before thread and boards had shades, and mustn't change.
+test "black thread on a white board gets the plans and sheets that it always has" {
+  var checksum: u32 = 0
+  for seed in 0..500 {
+    for job in [random_job(seed), faint_job(seed), dark_job(seed)] {
+      planned = job.wound()
+      checksum = crc.crc32(checksum, "{planned.instructions()}{planned.errors}")
+      checksum = crc.crc32(checksum, planned.preview)
+    }
+  }
+
+  expect checksum == 1_143_301_606
 }

@@ -14,3 +14,7 @@ cd "$work"
 
 # The thread has to take away at least nine tenths of the bare board's error.
 tr -d ,. < printed.txt | awk '/^The error fell/ { good = $7 * 10 < $5 } END { exit !good }'
+
+# These were taken before thread and boards had shades, and mustn't change.
+[ "$(cksum < preview.pgm)" = "46795360 160015" ]
+[ "$(cksum < winding.txt)" = "278355176 21869" ]
