@@ -51,6 +51,12 @@ pub fn ink_between(a: Peg, b: Peg, darkness: u8) -> Int {
   ink
 }
 
+// What a layer turns a cell's shade to.
+pub fn mixed(so_far: Int, shade: Int, cover: Int) -> Int {
+  exact = F64(so_far * (255 - cover) + shade * cover) / 255.0
+  exact.round().to_int() else panic("a shade is finite")
+}
+
 // One spool's thread on the board.
 pub data Winding { route: List<Int>, darkness: u8 }
 

@@ -1,0 +1,71 @@
+// What layers of thread do to the shade of the board that they lie on.
+//
+// A layer's ink on a cell is the sum of its stretches' cover there. The sum carries on past 255,
+// though the cover doesn't, so that taking a stretch off restores the cell exactly.
+
+// The board's shade, and each layer's from the bottom up.
+pub data Palette { board: u8, layers: List<u8> }
+
+// A cell's shade, given each layer's ink on it.
+pub spec fn Palette.shade_under(self, inks: [Int]) -> Int {
+  claim 0 <= result <= 255
+
+  ink = inks.last() else return @board
+  below = @shade_under(inks[..inks.size - 1])
+  shade = @layers.get(inks.size - 1) else return below
+  nearest_mix(below, shade, min(max(ink, 0), 255))
+}
+
+// The whole number nearest to `(below * (255 - cover) + shade * cover) / 255`. There are no ties.
+spec fn nearest_mix(below: Int, shade: Int, cover: Int) -> Int {
+  opaque
+
+  claim if 0 <= below <= 255 and 0 <= shade <= 255 and 0 <= cover <= 255 {
+    (255 * result - (below * (255 - cover) + shade * cover)).abs() <= 127
+      and min(below, shade) <= result <= max(below, shade)
+  }
+
+  (2 * (below * (255 - cover) + shade * cover) + 255) / 510
+}
+
+// The shade that a cell would have with `more` ink in one layer. `ink` has a list for each layer,
+// with a number for each cell.
+pub inline fn Palette.shade_with(self, ink: [List<u32>], cell: Size, layer: Int, more: u16) -> u8 {
+  proved require ink.size == @layers.size and every each in ink { cell < each.size }
+  claim never panics
+  spec inks = inks_with(ink, cell, layer, more)
+  claim result == @shade_under(inks)
+
+  var shade = @board
+  for number, thread in @layers {
+    invariant shade == @shade_under(inks[..number])
+
+    total = Int(ink[number][cell]) + if number == layer { Int(more) } else { 0 }
+    shade = covered(shade, thread, u8(min(total, 255)))
+  }
+
+  shade
+}
+
+inline fn covered(below: u8, thread: u8, cover: u8) -> u8 {
+  claim never panics
+  claim result == nearest_mix(below, thread, cover)
+
+  u8((u32(below) * (255 - cover) + u32(thread) * cover + 127) / 255)
+}
+
+// Each layer's ink on a cell, if one of them had `more`.
+pub spec fn inks_with(ink: [List<u32>], cell: Int, layer: Int, more: Int) -> [Int] {
+  opaque
+
+  claim result.size == ink.size
+  claim every number, each in ink {
+    if 0 <= cell < each.size {
+      result[number] == each[cell] + if number == layer { more } else { 0 }
+    }
+  }
+
+  range_list(0, ink.size).map(number => {
+    Int(ink[number].get(cell) else 0) + if number == layer { more } else { 0 }
+  })
+}
