@@ -2,6 +2,7 @@
 // keeps the rules whatever a search proposes.
 
 import ./canvas { Canvas, route_ink, stretch_ink }
+import ./layers { Palette }
 import ./layout { Layout, Strand }
 import ./pegs { Count, Peg, route_length, span_at, thread_needed }
 import ./picture { Grid, Picture }
@@ -14,7 +15,7 @@ pub data Spool {
   darkness: u8,  // How many shades darker a level stretch makes each cell that it crosses.
 }
 
-pub data Thread { spool: Spool, route: List<Int>, length: Int }
+pub data Thread { spool: Spool, layer: Size, route: List<Int>, length: Int }
 
 pub type Board {
   pub readonly picture: Picture,
@@ -34,7 +35,10 @@ pub type Board {
   claim @turns.size == @pegs.size and every number, peg in @pegs {
     @turns[number] == turns_on(@threads, number) and @turns[number] <= peg.capacity
   }
-  claim every i, cell in @canvas.cells { cell.ink == ink_on(@canvas.grid, @pegs, @threads, i) }
+  claim every thread in @threads { thread.layer < @canvas.ink.size }
+  claim every layer, cells in @canvas.ink {
+    every i, ink in cells { ink == ink_on(@canvas.grid, @pegs, @threads, layer, i) }
+  }
   claim @errors.last() == @canvas.error
     and every i in 1..@errors.size { @errors[i] < @errors[i - 1] }
 
@@ -45,12 +49,16 @@ pub spec fn Board.layout(self) -> Layout {
   opaque
 
   claim result.picture == @picture and result.pegs == @pegs and result.strands.size == @threads.size
+  claim result.palette == @canvas.palette
   claim every i, thread in @threads {
-    result.strands[i].spool == thread.spool and result.strands[i].route == thread.route
+    result.strands[i].spool == thread.spool
+      and result.strands[i].layer == thread.layer
+      and result.strands[i].route == thread.route
   }
 
-  strands = @threads.map(thread => Strand { spool: thread.spool, route: thread.route })
-  Layout { picture: @picture, pegs: @pegs, strands }
+  strands =
+    @threads.map(thread => Strand { spool: thread.spool, layer: thread.layer, route: thread.route })
+  Layout { picture: @picture, palette: @canvas.palette, pegs: @pegs, strands }
 }
 
 // What the layout would be after a splice.
@@ -66,23 +74,27 @@ pub spec fn turns_on(threads: [Thread], peg: Int) -> Int {
   threads.sum(thread => visits_to(thread.route, peg))
 }
 
-pub spec fn ink_on(grid: Grid, pegs: [Peg], threads: [Thread], cell: Int) -> Int {
-  threads.sum(thread => route_ink(grid, pegs, thread.route, thread.spool.darkness, cell))
+pub spec fn ink_on(grid: Grid, pegs: [Peg], threads: [Thread], layer: Int, cell: Int) -> Int {
+  threads.sum(thread => if thread.layer == layer {
+    route_ink(grid, pegs, thread.route, thread.spool.darkness, cell)
+  } else {
+    0
+  })
 }
 
 pub fn Board.new(picture: Picture, pegs: [Peg], spools: [Spool]) -> Board {
   claim never panics except [canvas.too_many_cells]
   claim result.picture == picture
     and result.pegs == pegs
-    and result.errors == [canvas.bare_error(picture)]
+    and result.errors == [canvas.bare_error(picture, 255)]
   claim result.threads.size == spools.size
     and every i, thread in result.threads { thread.spool == spools[i] }
 
-  bare = Canvas(picture)
+  bare = Canvas(picture, Palette { board: 255, layers: [0] })
   Board {
     picture,
     pegs,
-    threads: spools.map(spool => Thread { spool, route: [], length: 0 }),
+    threads: spools.map(spool => Thread { spool, layer: 0, route: [], length: 0 }),
     errors: [bare.error],
     canvas: bare,
     turns: List.filled(pegs.size, 0),
@@ -102,7 +114,8 @@ pub fn Board.gains_of_extending(self, spool: Size, from: Size) -> List<Int> {
     error_after_extending(self, spool, from, to)
   }
 
-  @canvas.gains_from(@pegs, from, @threads[spool].spool.darkness)
+  thread = @threads[spool]
+  @canvas.gains_from(@pegs, from, thread.layer, thread.spool.darkness)
 }
 
 // The splice that adds a stretch to the end of a spool's thread.
@@ -137,7 +150,13 @@ pub fn Board.gains_of_moving(edit self, spool: Size, visit: Size) -> List<Int> {
   thread = @threads[spool]
   (start, end) = (max(visit - 1, 0), min(visit + 2, thread.route.size))
   proof canvas_has_ink_of_part(self, spool, start, end)
-  @canvas.gains_of_moving(@pegs, thread.route[start..end], visit - start, thread.spool.darkness)
+  @canvas.gains_of_moving(
+    @pegs,
+    thread.route[start..end],
+    visit - start,
+    thread.layer,
+    thread.spool.darkness,
+  )
 }
 
 pub type Obstacle = peg_full | too_long
@@ -215,7 +234,9 @@ pub fn Board.try_splice(edit self, spool: Size, splice: Splice) -> Bool {
 
   thread = @threads[spool]
   removed = thread.route[splice.start..splice.end]
-  if not @canvas.swap_if_better(@pegs, removed, splice.section, thread.spool.darkness) {
+  if not @canvas.swap_if_better(
+    @pegs, removed, splice.section, thread.layer, thread.spool.darkness,
+  ) {
     return false
   }
 
@@ -237,7 +258,7 @@ fn Thread.apply(edit self, grid: Grid, pegs: [Peg], splice: Splice) {
   spec before = old self
   spec removed = before.route[splice.start..splice.end]
   claim never panics
-  claim @spool == before.spool and is_route(pegs.size, @route)
+  claim @spool == before.spool and @layer == before.layer and is_route(pegs.size, @route)
   claim @route == splice.spliced(before.route)
   claim if before.route.size != 1 { @route.size != 1 }
   claim @length == thread_needed(pegs, @route)
@@ -282,13 +303,15 @@ fn move_turns(edit turns: List<Int>, removed: [Int], added: [Int]) {
   for peg in added { turns[peg] += 1 }
 }
 
-// Whether this board has the same picture, pegs and spools as an earlier one, and the same first
-// error.
+// Whether this board has the same picture, pegs, spools and layers as an earlier one, and the same
+// first error.
 pub spec fn Board.is_like(self, earlier: Board) -> Bool {
   @pegs == earlier.pegs
     and @picture == earlier.picture
     and @canvas.is_like(earlier.canvas)
     and @threads.size == earlier.threads.size
-    and (every i, thread in @threads { thread.spool == earlier.threads[i].spool })
+    and (every i, thread in @threads {
+      thread.spool == earlier.threads[i].spool and thread.layer == earlier.threads[i].layer
+    })
     and @errors.first() == earlier.errors.first()
 }

@@ -1,6 +1,7 @@
-// The ink that thread has laid on each cell, and how far that is from the picture.
+// The ink that each layer of thread has laid on each cell, and how far that is from the picture.
 
 import parallel
+import ./layers { Palette, inks_with }
 import ./line
 import ./pegs { Count, Peg }
 import ./picture { Grid, Picture }
@@ -8,15 +9,13 @@ import ./routes { stretch_sum }
 
 part gains, proofs/gains
 
-// Ink keeps adding up after a cell is black, so that taking a stretch off restores it exactly.
-pub data Cell { ink: u32, wanted: u8, importance: u8 }
-
-fn Cell.shade(self) -> Int { max(255 - Int(@ink), 0) }
+// `shade` is the preview's.
+pub data Cell { shade: u8, wanted: u8, importance: u8 }
 
 fn Cell.error(self) -> Int {
   claim 0 <= result <= 1 << 24
 
-  miss = @shade() - @wanted
+  miss = Int(@shade) - @wanted
   miss * miss * @importance
 }
 
@@ -38,16 +37,17 @@ fn too_much_ink(ink: Int) -> never {
 
 pub type Canvas {
   pub readonly grid: Grid,
+  pub readonly palette: Palette,
+  pub readonly ink: List<List<u32>>,  // For each layer, its ink on each cell.
   pub readonly cells: List<Cell>,
   pub readonly error: Count,
 }
   claim @cells.size == @grid.columns * @grid.rows
   claim @cells.size <= max_cells
   claim @error <= 1 << 62
-  claim @error
-    == @cells.sum(cell => cell_error(shade_under(cell.ink), cell.wanted, cell.importance))
-
-pub spec fn shade_under(ink: Int) -> Int { max(255 - ink, 0) }
+  claim @error == @cells.sum(cell => cell_error(cell.shade, cell.wanted, cell.importance))
+  claim @ink.size == @palette.layers.size and every layer in @ink { layer.size == @cells.size }
+  claim every i, cell in @cells { cell.shade == @palette.shade_under(inks_with(@ink, i, 0, 0)) }
 
 pub spec fn cell_error(shade: Int, wanted: Int, importance: Int) -> Int {
   claim if importance >= 0 { result >= 0 }
@@ -56,32 +56,37 @@ pub spec fn cell_error(shade: Int, wanted: Int, importance: Int) -> Int {
   importance * (shade - wanted) * (shade - wanted)
 }
 
-pub spec fn bare_error(picture: Picture) -> Int {
+pub spec fn bare_error(picture: Picture, board_shade: Int) -> Int {
   range_list(0, picture.shades.size)
-    .sum(i => cell_error(255, picture.shades[i], picture.importance[i]))
+    .sum(i => cell_error(board_shade, picture.shades[i], picture.importance[i]))
 }
 
-pub fn Canvas.new(picture: Picture) -> Canvas {
+pub fn Canvas.new(picture: Picture, palette: Palette) -> Canvas {
   claim never panics except [too_many_cells]
-  claim result.is_of(picture) and result.error == bare_error(picture)
-  claim every cell in result.cells { cell.ink == 0 }
+  claim result.is_of(picture) and result.palette == palette
+  claim result.error == bare_error(picture, palette.board)
+  claim every layer in result.ink {
+    every ink in layer { ink == 0 }
+  }
 
   if picture.shades.size > max_cells { too_many_cells(picture.shades.size) }
   cells = List.filled_by(picture.shades.size, i => {
-    Cell { ink: 0, wanted: picture.shades[i], importance: picture.importance[i] }
+    Cell { shade: palette.board, wanted: picture.shades[i], importance: picture.importance[i] }
   })
 
-  Canvas { grid: picture.grid, cells, error: cells.sum(cell => cell.error()) }
+  ink = palette.layers.map(_ => List.filled(cells.size, u32(0)))
+  Canvas { grid: picture.grid, palette, ink, cells, error: cells.sum(cell => cell.error()) }
 }
 
-pub fn Canvas.shades(self) -> List<u8> { @cells.map(cell => u8(cell.shade())) }
+pub fn Canvas.shades(self) -> List<u8> { @cells.map(cell => cell.shade) }
 
-// What the error would be if one route were erased and another drawn.
+// What the error would be if one route were erased from a layer and another drawn.
 pub spec fn Canvas.error_after(
   self,
   pegs: [Peg],
   removed: [Int],
   added: [Int],
+  layer: Int,
   darkness: u8,
 ) -> Int {
   opaque
@@ -89,14 +94,17 @@ pub spec fn Canvas.error_after(
   range_list(0, @cells.size).sum(i => {
     more_ink =
       route_ink(@grid, pegs, added, darkness, i) - route_ink(@grid, pegs, removed, darkness, i)
-    @cells[i].error_with(more_ink)
+    @error_with(i, layer, more_ink)
   })
 }
 
-spec fn Cell.error_with(self, more_ink: Int) -> Int {
+// What one cell's error would be with more ink in a layer.
+spec fn Canvas.error_with(self, at: Int, layer: Int, more_ink: Int) -> Int {
   opaque
 
-  cell_error(shade_under(@ink + more_ink), @wanted, @importance)
+  cell = @cells.get(at) else return 0
+  shade = @palette.shade_under(inks_with(@ink, at, layer, more_ink))
+  cell_error(shade, cell.wanted, cell.importance)
 }
 
 pub table Stroke | sign: Int {
@@ -104,21 +112,29 @@ pub table Stroke | sign: Int {
   erase          | -1
 }
 
-// Draws each stretch of a route, or erases stretches that were drawn before.
-pub fn Canvas.paint(edit self, stroke: Stroke, pegs: [Peg], route: [Int], darkness: u8) {
+// Draws each stretch of a route in a layer, or erases stretches that were drawn there before.
+pub fn Canvas.paint(
+  edit self,
+  stroke: Stroke,
+  pegs: [Peg],
+  route: [Int],
+  layer: Size,
+  darkness: u8,
+) {
+  require layer < @ink.size
   proved require every peg in route { 0 <= peg < pegs.size }
-  proved require stroke is :draw or @has_ink_of(pegs, route, darkness)
+  proved require stroke is :draw or @has_ink_of(pegs, route, layer, darkness)
   claim never panics except [too_much_ink]
-  claim @is_like(old self)
-  claim every i, cell in old @cells {
-    @cells[i].ink == cell.ink + stroke.sign * route_ink(@grid, pegs, route, darkness, i)
+  claim @differs_only_in(layer, old self)
+  claim every i, ink in old @ink[layer] {
+    @ink[layer][i] == ink + stroke.sign * route_ink(@grid, pegs, route, darkness, i)
   }
 
   for next in 1..route.size {
-    invariant every i, cell in old @cells {
-      @cells[i].ink
-        == cell.ink
-          + stroke.sign * route_ink(@grid, pegs, route[..min(next, route.size)], darkness, i)
+    invariant @differs_only_in(layer, old self)
+    invariant every i, ink in old @ink[layer] {
+      @ink[layer][i]
+        == ink + stroke.sign * route_ink(@grid, pegs, route[..min(next, route.size)], darkness, i)
     }
 
     prove every i in 0..@cells.size {
@@ -127,7 +143,11 @@ pub fn Canvas.paint(edit self, stroke: Stroke, pegs: [Peg], route: [Int], darkne
     }
 
     (from, to) = (pegs[route[next - 1]], pegs[route[next]])
-    @add_ink(line.cells(@grid, from, to), stroke.sign * line.ink_per_cell(from, to, darkness))
+    @add_ink(
+      line.cells(@grid, from, to),
+      layer,
+      stroke.sign * line.ink_per_cell(from, to, darkness),
+    )
   }
 }
 
@@ -137,58 +157,71 @@ pub fn Canvas.swap_if_better(
   pegs: [Peg],
   removed: [Int],
   added: [Int],
+  layer: Size,
   darkness: u8,
 ) -> Bool {
+  require layer < @ink.size
   proved require every peg in removed + added { 0 <= peg < pegs.size }
-  proved require @has_ink_of(pegs, removed, darkness)
+  proved require @has_ink_of(pegs, removed, layer, darkness)
   claim never panics except [too_much_ink]
-  claim @is_like(old self)
-  spec new_error = (old self).error_after(pegs, removed, added, darkness)
+  claim @differs_only_in(layer, old self)
+  spec new_error = (old self).error_after(pegs, removed, added, layer, darkness)
   claim result == (new_error < old @error)
   claim if result { @error == new_error } else { identical(self, old self) }
   claim if result {
-    every i, cell in old @cells {
-      @cells[i].ink
-        == cell.ink
+    every i, ink in old @ink[layer] {
+      @ink[layer][i]
+        == ink
           - route_ink(@grid, pegs, removed, darkness, i)
           + route_ink(@grid, pegs, added, darkness, i)
     }
   }
 
   error_before = @error
-  @paint(:erase, pegs, removed, darkness)
-  @paint(:draw, pegs, added, darkness)
-  prove @error == new_error by { error_by_index(self) }
+  @paint(:erase, pegs, removed, layer, darkness)
+  @paint(:draw, pegs, added, layer, darkness)
+  prove @error == new_error by { error_by_index(self, layer) }
   if @error < error_before { return true }
 
-  @paint(:erase, pegs, added, darkness)
-  @paint(:draw, pegs, removed, darkness)
+  @paint(:erase, pegs, added, layer, darkness)
+  @paint(:draw, pegs, removed, layer, darkness)
   prove @cells == old @cells
   false
 }
 
-fn Canvas.add_ink(edit self, crossed: [Int], ink: Int) {
+fn Canvas.add_ink(edit self, crossed: [Int], layer: Size, ink: Int) {
+  require layer < @ink.size
   proved require ink.abs() <= line.max_ink and every at in crossed { 0 <= at < @cells.size }
-  proved require every i, cell in @cells { cell.ink + ink * crossed.count(at => at == i) >= 0 }
+  proved require every i, had in @ink[layer] { had + ink * crossed.count(at => at == i) >= 0 }
   claim never panics except [too_much_ink]
-  claim @is_like(old self)
-  claim every i, cell in old @cells {
-    @cells[i].ink == cell.ink + ink * crossed.count(at => at == i)
+  claim @differs_only_in(layer, old self)
+  claim every i, had in old @ink[layer] {
+    @ink[layer][i] == had + ink * crossed.count(at => at == i)
   }
 
   for done, at in crossed {
-    invariant @error
-      == @cells.sum(cell => cell_error(shade_under(cell.ink), cell.wanted, cell.importance))
-    invariant every i, cell in old @cells {
-      @cells[i].ink == cell.ink + ink * crossed[..done].count(each => each == i)
+    invariant @differs_only_in(layer, old self)
+    invariant every i, had in old @ink[layer] {
+      @ink[layer][i] == had + ink * crossed[..done].count(each => each == i)
     }
 
-    before = @cells[at]
-    if before.ink + ink > u32.max_value() { too_much_ink(before.ink + ink) }
-    after = Cell { ..before, ink: u32(before.ink + ink) }
-    @cells[at] = after
-    @error += after.error() - before.error()
+    total = @ink[layer][at] + ink
+    if total > u32.max_value() { too_much_ink(total) }
+    @set_ink(at, layer, u32(total))
   }
+}
+
+inline fn Canvas.set_ink(edit self, at: Size, layer: Size, ink: u32) {
+  require at < @cells.size, layer < @ink.size
+  claim never panics
+  claim @differs_only_in(layer, old self)
+  claim @ink[layer] == (old @ink[layer]).with_item_at(at, ink)
+
+  @ink[layer][at] = ink
+  before = @cells[at]
+  after = Cell { ..before, shade: @palette.shade_with(@ink, at, layer, 0) }
+  @cells[at] = after
+  @error += after.error() - before.error()
 }
 
 pub spec fn Canvas.is_of(self, picture: Picture) -> Bool {
@@ -197,16 +230,26 @@ pub spec fn Canvas.is_of(self, picture: Picture) -> Bool {
   }
 }
 
-// Whether two canvases are of the same picture, whatever their ink.
+// Whether two canvases are of the same picture and have the same layers, whatever their ink.
 pub spec fn Canvas.is_like(self, other: Canvas) -> Bool {
-  @grid == other.grid and @cells.size == other.cells.size and every i, cell in @cells {
-    cell.wanted == other.cells[i].wanted and cell.importance == other.cells[i].importance
-  }
+  @grid == other.grid
+    and @palette == other.palette
+    and @cells.size == other.cells.size
+    and every i, cell in @cells {
+      cell.wanted == other.cells[i].wanted and cell.importance == other.cells[i].importance
+    }
 }
 
-// Whether a route could be erased without leaving any cell with less than no ink.
-pub spec fn Canvas.has_ink_of(self, pegs: [Peg], route: [Int], darkness: u8) -> Bool {
-  every i, cell in @cells { route_ink(@grid, pegs, route, darkness, i) <= cell.ink }
+pub spec fn Canvas.differs_only_in(self, layer: Int, other: Canvas) -> Bool {
+  @is_like(other)
+    and @ink.size == other.ink.size
+    and every number, ink in @ink { number == layer or ink == other.ink[number] }
+}
+
+// Whether a route could be erased from a layer without leaving any cell with less than no ink.
+pub spec fn Canvas.has_ink_of(self, pegs: [Peg], route: [Int], layer: Int, darkness: u8) -> Bool {
+  0 <= layer < @ink.size
+    and every i, ink in @ink[layer] { route_ink(@grid, pegs, route, darkness, i) <= ink }
 }
 
 // The ink that a route's stretches lay on one cell.

@@ -3,64 +3,107 @@
 
 part of canvas
 
-// How much the cell's error would fall if it got `ink`, after it had first got `earlier_ink`.
-fn Cell.gain(self, ink: line.Ink, earlier_ink: line.Ink = 0) -> Int {
-  claim result == @gain_from(ink, earlier_ink) and result.abs() <= 1 << 26
+// How much the cell's error would fall if its shade changed.
+inline fn Cell.gain(self, before: Int, after: Int) -> Int {
+  proved require 0 <= before <= 255 and 0 <= after <= 255
+  claim never panics
+  claim result == cell_error(before, @wanted, @importance) - cell_error(after, @wanted, @importance)
+  claim result.abs() <= 1 << 26
 
-  shade = max(255 - Int(@ink) - earlier_ink, 0)
-  darker = max(shade - ink, 0)
-  (shade - darker) * (shade + darker - 2 * Int(@wanted)) * @importance
+  (before - after) * (before + after - 2 * Int(@wanted)) * @importance
 }
 
-// How much the error would fall if this stretch were drawn.
-pub fn Canvas.gain(self, from: Peg, to: Peg, darkness: u8) -> Int {
+// How much a cell's error would fall if a layer got more ink.
+inline fn Canvas.cell_gain(self, at: Int, layer: Int, ink: Int, is_black_on_white: Bool) -> Int {
+  proved require 0 <= at < @cells.size and 0 <= layer < @ink.size and 0 <= ink <= 2 * line.max_ink
+  proved require if is_black_on_white { @palette.is_black_on_white() }
+  claim never panics
+  claim result == @gain_from(at, layer, ink, 0) and result.abs() <= 1 << 26
+
+  cell = @cells[at]
+  after = if is_black_on_white {
+    max(Int(cell.shade) - ink, 0)
+  } else {
+    Int(@palette.shade_with(@ink, at, layer, ink))
+  }
+
+  cell.gain(cell.shade, after)
+}
+
+// How much the error would fall if this stretch were drawn in a layer.
+pub fn Canvas.gain(self, from: Peg, to: Peg, layer: Size, darkness: u8) -> Int {
+  require layer < @ink.size
   claim never panics
   claim result.abs() <= 1 << 56
   claim result == range_list(0, @cells.size)
-    .sum(i => @cells[i].gain_from(line.ink_laid(@grid, from, to, darkness, i), 0))
+    .sum(i => @gain_from(i, layer, line.ink_laid(@grid, from, to, darkness, i), 0))
 
   ink = line.ink_per_cell(from, to, darkness)
-  var gain = 0
   walk = line.Walk(@grid, from, to)
+
+  // Each call is compiled to a loop of its own, so black on white doesn't pay for layers.
+  if @palette.is_black_on_white() {
+    @gain_along(walk, layer, ink, is_black_on_white: true)
+  } else {
+    @gain_along(walk, layer, ink, is_black_on_white: false)
+  }
+}
+
+inline fn Canvas.gain_along(
+  self,
+  walk: line.Walk,
+  layer: Size,
+  ink: line.Ink,
+  is_black_on_white: Bool,
+) -> Int {
+  proved require walk.grid == @grid and layer < @ink.size
+  proved require if is_black_on_white { @palette.is_black_on_white() }
+  claim never panics
+  claim result.abs() <= 1 << 56 and result == @gain_ahead(walk, layer, ink)
+
+  var gain = 0
   for at in walk {
     invariant gain.abs() <= (walk.steps_left() - _rest.steps_left()) << 26
-    invariant gain + @gain_ahead(_rest, ink) == @gain_ahead(walk, ink)
+    invariant gain + @gain_ahead(_rest, layer, ink) == @gain_ahead(walk, layer, ink)
 
-    gain += @cells[at].gain(ink)
+    gain += @cell_gain(at, layer, ink, is_black_on_white)
   }
 
   gain
 }
 
-spec fn Cell.gain_from(self, ink: Int, earlier_ink: Int) -> Int {
-  @error_with(earlier_ink) - @error_with(earlier_ink + ink)
+spec fn Canvas.gain_from(self, at: Int, layer: Int, ink: Int, earlier_ink: Int) -> Int {
+  @error_with(at, layer, earlier_ink) - @error_with(at, layer, earlier_ink + ink)
 }
 
 // The gain of a stretch from one peg to each of the others.
-pub fn Canvas.gains_from(self, pegs: [Peg], from: Size, darkness: u8) -> List<Int> {
-  require from < pegs.size
+pub fn Canvas.gains_from(self, pegs: [Peg], from: Size, layer: Size, darkness: u8) -> List<Int> {
+  require from < pegs.size, layer < @ink.size
   claim never panics
   claim result.size == pegs.size
   claim every to, gain in result {
-    gain.abs() <= 1 << 58 and gain == @error - @error_after(pegs, [], [from, to], darkness)
+    gain.abs() <= 1 << 58 and gain == @error - @error_after(pegs, [], [from, to], layer, darkness)
   }
 
-  gains = parallel.map(pegs, to => @gain(pegs[from], to, darkness))
+  gains = parallel.map(pegs, to => @gain(pegs[from], to, layer, darkness))
   prove every to, gain in gains {
-    gain == @error - @error_after(pegs, [], [from, to], darkness)
+    gain == @error - @error_after(pegs, [], [from, to], layer, darkness)
   } by {
-    gain_of_one(self, pegs, from, to, darkness)
+    gain_of_one(self, pegs, from, to, layer, darkness)
   }
 
   gains
 }
 
 // How much the error would fall if two stretches were drawn, which meet at `via`.
-fn Canvas.gain_via(self, from: Peg, via: Peg, to: Peg, darkness: u8) -> Int {
+fn Canvas.gain_via(self, from: Peg, via: Peg, to: Peg, layer: Size, darkness: u8) -> Int {
+  require layer < @ink.size
   claim never panics
   claim result.abs() <= 1 << 58
   claim result == range_list(0, @cells.size).sum(
-    i => @cells[i].gain_from(
+    i => @gain_from(
+      i,
+      layer,
       line.ink_laid(@grid, from, via, darkness, i) + line.ink_laid(@grid, via, to, darkness, i),
       0,
     )
@@ -72,34 +115,45 @@ fn Canvas.gain_via(self, from: Peg, via: Peg, to: Peg, darkness: u8) -> Int {
 
   // In a cell that they share, the second stretch doesn't gain what it would alone.
   var correction = 0
+  is_black_on_white = @palette.is_black_on_white()
   walk = line.Walk.near_bend(@grid, from, via, to)
   for at in walk {
-    invariant correction.abs() <= (walk.steps_left() - _rest.steps_left()) << 27
-    invariant correction + @correction_ahead(first, _rest, first_ink, ink)
-      == @correction_ahead(first, walk, first_ink, ink)
+    invariant correction.abs() <= (walk.steps_left() - _rest.steps_left()) * (3 << 26)
+    invariant correction + @correction_ahead(first, _rest, layer, first_ink, ink)
+      == @correction_ahead(first, walk, layer, first_ink, ink)
 
     if first.has(at) {
-      correction += @cells[at].gain(ink, first_ink) - @cells[at].gain(ink)
+      correction += @cell_gain(at, layer, first_ink + ink, is_black_on_white)
+        - @cell_gain(at, layer, first_ink, is_black_on_white)
+        - @cell_gain(at, layer, ink, is_black_on_white)
     }
   }
 
-  @gain(from, via, darkness) + @gain(via, to, darkness) + correction
+  @gain(from, via, layer, darkness) + @gain(via, to, layer, darkness) + correction
 }
 
 // The gain of going from one peg to another by way of each of the pegs.
-fn Canvas.gains_between(self, pegs: [Peg], from: Size, to: Size, darkness: u8) -> List<Int> {
-  require from < pegs.size, to < pegs.size
+fn Canvas.gains_between(
+  self,
+  pegs: [Peg],
+  from: Size,
+  to: Size,
+  layer: Size,
+  darkness: u8,
+) -> List<Int> {
+  require from < pegs.size, to < pegs.size, layer < @ink.size
   claim never panics
   claim result.size == pegs.size
   claim every via, gain in result {
-    gain.abs() <= 1 << 58 and gain == @error - @error_after(pegs, [], [from, via, to], darkness)
+    gain.abs() <= 1 << 58
+      and gain == @error - @error_after(pegs, [], [from, via, to], layer, darkness)
   }
 
-  gains = parallel.map(pegs, via => @gain_via(pegs[from], via, pegs[to], darkness))
+  gains = parallel.map(pegs, via => @gain_via(pegs[from], via, pegs[to], layer, darkness))
   prove every via, gain in gains {
-    gain == @error - @error_after(pegs, [], [from, via, to], darkness)
+    gain == @error - @error_after(pegs, [], [from, via, to], layer, darkness)
   } by {
-    gain_of_two(self, pegs, from, via, to, darkness)
+    gain_of_two(self, pegs, from, via, to, layer, darkness)
   }
 
   gains
@@ -112,40 +166,43 @@ pub fn Canvas.gains_of_moving(
   pegs: [Peg],
   route: [Int],
   visit: Size,
+  layer: Size,
   darkness: u8,
 ) -> List<Int> {
-  require (route.size == 2 and visit < 2) or (route.size == 3 and visit == 1)
+  require (route.size == 2 and visit < 2) or (route.size == 3 and visit == 1), layer < @ink.size
   proved require every peg in route { 0 <= peg < pegs.size }
-  proved require @has_ink_of(pegs, route, darkness)
+  proved require @has_ink_of(pegs, route, layer, darkness)
   claim never panics except [too_much_ink]
   claim identical(self, old self)
   claim result.size == pegs.size
   claim every peg, gain in result {
-    gain == @error - @error_after(pegs, route, route.with_item_at(visit, peg), darkness)
+    gain == @error - @error_after(pegs, route, route.with_item_at(visit, peg), layer, darkness)
   }
 
   error_before = @error
-  @paint(:erase, pegs, route, darkness)
+  @paint(:erase, pegs, route, layer, darkness)
   spec lifted = self
   loss = @error - error_before
   gains = if route.size == 3 {
-    @gains_between(pegs, route[0], route[2], darkness)
+    @gains_between(pegs, route[0], route[2], layer, darkness)
   } else {
-    @gains_from(pegs, route[1 - visit], darkness)
+    @gains_from(pegs, route[1 - visit], layer, darkness)
   }
 
   prove every peg, gain in gains {
     gain
       == lifted.error
-        - (old self).error_after(pegs, route, route.with_item_at(visit, peg), darkness)
+        - (old self).error_after(pegs, route, route.with_item_at(visit, peg), layer, darkness)
   } by {
     spec moved = route.with_item_at(visit, peg)
-    error_after_erasing(old self, lifted, pegs, route, moved, darkness)
+    error_after_erasing(old self, lifted, pegs, route, moved, layer, darkness)
 
     // The stretch from a first visit was scored from its other end.
-    if visit == 0 { error_either_way(lifted, pegs, peg, route[1], darkness) }
+    if visit == 0 {
+      error_either_way(lifted, pegs, peg, route[1], layer, darkness)
+    }
   }
 
-  @paint(:draw, pegs, route, darkness)
+  @paint(:draw, pegs, route, layer, darkness)
   gains.map(gain => gain - loss)
 }

@@ -6,6 +6,11 @@
 // The board's shade, and each layer's from the bottom up.
 pub data Palette { board: u8, layers: List<u8> }
 
+// Whether it's one layer of black thread on a white board, where ink just subtracts from a shade.
+pub inline fn Palette.is_black_on_white(self) -> Bool {
+  @board == 255 and @layers.size == 1 and @layers[0] == 0
+}
+
 // A cell's shade, given each layer's ink on it.
 pub spec fn Palette.shade_under(self, inks: [Int]) -> Int {
   claim 0 <= result <= 255
@@ -30,8 +35,9 @@ spec fn nearest_mix(below: Int, shade: Int, cover: Int) -> Int {
 
 // The shade that a cell would have with `more` ink in one layer. `ink` has a list for each layer,
 // with a number for each cell.
-pub inline fn Palette.shade_with(self, ink: [List<u32>], cell: Size, layer: Int, more: u16) -> u8 {
-  proved require ink.size == @layers.size and every each in ink { cell < each.size }
+pub inline fn Palette.shade_with(self, ink: [List<u32>], cell: Int, layer: Int, more: Int) -> u8 {
+  proved require ink.size == @layers.size and every each in ink { 0 <= cell < each.size }
+  proved require 0 <= more <= u32.max_value()
   claim never panics
   spec inks = inks_with(ink, cell, layer, more)
   claim result == @shade_under(inks)
@@ -40,7 +46,7 @@ pub inline fn Palette.shade_with(self, ink: [List<u32>], cell: Size, layer: Int,
   for number, thread in @layers {
     invariant shade == @shade_under(inks[..number])
 
-    total = Int(ink[number][cell]) + if number == layer { Int(more) } else { 0 }
+    total = Int(ink[number][cell]) + if number == layer { more } else { 0 }
     shade = covered(shade, thread, u8(min(total, 255)))
   }
 

@@ -2,15 +2,16 @@
 // spools alone, and not by any total that the search keeps. None of this is compiled.
 
 import ./board { Spool }
-import ./canvas { cell_error, route_ink, shade_under }
+import ./canvas { cell_error, route_ink }
 import ./extend { Stop }
+import ./layers { Palette }
 import ./pegs { Peg, thread_needed }
 import ./picture { Picture }
 import ./routes { visits_to, with_visit_moved }
 
-pub spec data Strand { spool: Spool, route: List<Int> }
+pub spec data Strand { spool: Spool, layer: Int, route: List<Int> }
 
-pub spec data Layout { picture: Picture, pegs: List<Peg>, strands: List<Strand> }
+pub spec data Layout { picture: Picture, palette: Palette, pegs: List<Peg>, strands: List<Strand> }
 
 pub spec fn Layout.route(self, spool: Int) -> [Int] {
   if 0 <= spool < @strands.size { @strands[spool].route } else { [] }
@@ -22,8 +23,18 @@ pub spec fn Layout.rewound(self, spool: Int, route: [Int]) -> Layout {
   Layout { ..self, strands: @strands.with_item_at(spool, Strand { ..@strands[spool], route }) }
 }
 
-pub spec fn Layout.ink_on(self, cell: Int) -> Int {
-  @strands.sum(strand => route_ink(@picture.grid, @pegs, strand.route, strand.spool.darkness, cell))
+pub spec fn Layout.ink_on(self, layer: Int, cell: Int) -> Int {
+  @strands.sum(strand => if strand.layer == layer {
+    route_ink(@picture.grid, @pegs, strand.route, strand.spool.darkness, cell)
+  } else {
+    0
+  })
+}
+
+pub spec fn Layout.shade_on(self, cell: Int) -> Int {
+  opaque
+
+  @palette.shade_under(range_list(0, @palette.layers.size).map(layer => @ink_on(layer, cell)))
 }
 
 pub spec fn Layout.turns_on(self, peg: Int) -> Int {
@@ -34,7 +45,7 @@ pub spec fn Layout.error(self) -> Int {
   opaque
 
   range_list(0, @picture.shades.size).sum(cell => {
-    cell_error(shade_under(@ink_on(cell)), @picture.shades[cell], @picture.importance[cell])
+    cell_error(@shade_on(cell), @picture.shades[cell], @picture.importance[cell])
   })
 }
 

@@ -58,19 +58,24 @@ pub fn mixed(so_far: Int, shade: Int, cover: Int) -> Int {
 }
 
 // One spool's thread on the board.
-pub data Winding { route: List<Int>, darkness: u8 }
+pub data Winding { route: List<Int>, darkness: u8, shade: u8 = 0 }
 
-pub fn preview(grid: Grid, pegs: [Peg], windings: [Winding]) -> List<u8> {
+pub fn preview(grid: Grid, pegs: [Peg], windings: [Winding], board_shade: u8 = 255) -> List<u8> {
   List.filled_by(grid.columns * grid.rows, cell => {
-    var shade = 255
-    for winding in windings {
+    var shade = Int(board_shade), cover = 0
+    for number, winding in windings {
       for i in 1..winding.route.size {
         (a, b) = (pegs[winding.route[i - 1]], pegs[winding.route[i]])
-        if darkens(grid, a, b, cell) { shade -= ink_between(a, b, winding.darkness) }
+        if darkens(grid, a, b, cell) { cover += ink_between(a, b, winding.darkness) }
+      }
+
+      is_top_of_layer = windings.get(number + 1)?.shade != winding.shade
+      if is_top_of_layer {
+        (shade, cover) = (mixed(shade, winding.shade, min(cover, 255)), 0)
       }
     }
 
-    u8(max(shade, 0))
+    u8(shade)
   })
 }
 

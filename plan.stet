@@ -1,8 +1,9 @@
 // What winding a picture comes to.
 
 import ./board { Spool }
-import ./canvas { bare_error, cell_error, route_ink, shade_under }
+import ./canvas { bare_error, cell_error, route_ink }
 import ./extend { Stop }
+import ./layers { Palette }
 import ./layout { Layout, Strand }
 import ./pegs { Peg, thread_needed }
 import ./picture { Picture }
@@ -81,9 +82,12 @@ pub spec fn Plan.has_true_preview(self, picture: Picture, pegs: [Peg], spools: [
   @windings.size == spools.size
     and @preview.size == picture.shades.size
     and every cell, shade in @preview {
-      shade == shade_under(range_list(0, spools.size).sum(i => {
-        route_ink(picture.grid, pegs, @windings[i].pegs, spools[i].darkness, cell)
-      }))
+      shade == max(
+        0,
+        255 - range_list(0, spools.size).sum(i => {
+          route_ink(picture.grid, pegs, @windings[i].pegs, spools[i].darkness, cell)
+        }),
+      )
     }
 }
 
@@ -96,7 +100,7 @@ pub spec fn Plan.has_true_error(self, picture: Picture) -> Bool {
 
 pub spec fn Plan.only_improved(self, picture: Picture) -> Bool {
   @errors.size > 0
-    and @errors[0] == bare_error(picture)
+    and @errors[0] == bare_error(picture, 255)
     and @errors[@errors.size - 1] == @error
     and every i in 1..@errors.size { @errors[i] < @errors[i - 1] }
 }
@@ -109,6 +113,6 @@ pub spec fn Plan.has_true_stops(self, picture: Picture, pegs: [Peg], spools: [Sp
 
 pub spec fn layout_of(plan: Plan, picture: Picture, pegs: [Peg], spools: [Spool]) -> Layout {
   strands = range_list(0, min(spools.size, plan.windings.size))
-    .map(i => Strand { spool: spools[i], route: plan.windings[i].pegs })
-  Layout { picture, pegs, strands }
+    .map(i => Strand { spool: spools[i], layer: 0, route: plan.windings[i].pegs })
+  Layout { picture, palette: Palette { board: 255, layers: [0] }, pegs, strands }
 }

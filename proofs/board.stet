@@ -4,8 +4,11 @@ part of board
 
 proof fn totals_are_true(board: Board) {
   claim every peg: Int { board.layout().turns_on(peg) == turns_on(board.threads, peg) }
-  claim every cell: Int {
-    board.layout().ink_on(cell) == ink_on(board.canvas.grid, board.pegs, board.threads, cell)
+  claim every layer: Int {
+    every cell: Int {
+      board.layout().ink_on(layer, cell)
+        == ink_on(board.canvas.grid, board.pegs, board.threads, layer, cell)
+    }
   }
 }
 
@@ -25,11 +28,13 @@ proof fn totals_after_rewinding(layout: Layout, spool: Int, route: [Int]) {
       == layout.turns_on(peg) - visits_to(strand.route, peg) + visits_to(route, peg)
   }
 
-  claim every cell: Int {
-    layout.rewound(spool, route).ink_on(cell)
-      == layout.ink_on(cell)
+  claim every layer: Int {
+    every cell: Int {
+      more_ink = route_ink(grid, layout.pegs, route, darkness, cell)
         - route_ink(grid, layout.pegs, strand.route, darkness, cell)
-        + route_ink(grid, layout.pegs, route, darkness, cell)
+      layout.rewound(spool, route).ink_on(layer, cell)
+        == layout.ink_on(layer, cell) + if layer == strand.layer { more_ink } else { 0 }
+    }
   }
 }
 
@@ -43,16 +48,16 @@ proof fn error_after_splice(board: Board, spool: Int, splice: Splice) {
   removed = thread.route[splice.start..splice.end]
   (grid, darkness) = (board.canvas.grid, thread.spool.darkness)
   claim board.layout_after(spool, splice).error()
-    == board.canvas.error_after(board.pegs, removed, splice.section, darkness)
+    == board.canvas.error_after(board.pegs, removed, splice.section, thread.layer, darkness)
 
   totals_are_true(board)
   totals_after_rewinding(board.layout(), spool, splice.spliced(thread.route))
   ink_after_splice(grid, board.pegs, thread.route, splice, darkness)
   prove board.layout().picture.grid == grid
   prove board.layout().route(spool) == thread.route
-  prove every i, cell in board.canvas.cells {
-    board.layout_after(spool, splice).ink_on(i)
-      == cell.ink
+  prove every i, ink in board.canvas.ink[thread.layer] {
+    board.layout_after(spool, splice).ink_on(thread.layer, i)
+      == ink
         - route_ink(grid, board.pegs, removed, darkness, i)
         + route_ink(grid, board.pegs, splice.section, darkness, i)
   }
@@ -103,7 +108,7 @@ proof fn error_after_extending(board: Board, spool: Int, from: Int, to: Int) {
   thread = board.threads[spool]
   (grid, darkness) = (board.canvas.grid, thread.spool.darkness)
   claim board.layout().extended(spool, from, to).error()
-    == board.canvas.error_after(board.pegs, [], [from, to], darkness)
+    == board.canvas.error_after(board.pegs, [], [from, to], thread.layer, darkness)
 
   splice = Splice {
     start: max(thread.route.size - 1, 0),
@@ -131,6 +136,7 @@ proof fn error_after_moving(board: Board, spool: Int, visit: Int, peg: Int) {
     board.pegs,
     removed,
     removed.with_item_at(visit - start, peg),
+    thread.layer,
     darkness,
   )
 
@@ -179,10 +185,10 @@ proof fn canvas_has_ink_of_part(board: Board, spool: Int, start: Int, end: Int) 
   require 0 <= start <= end <= thread.route.size
 
   (grid, darkness) = (board.canvas.grid, thread.spool.darkness)
-  claim board.canvas.has_ink_of(board.pegs, thread.route[start..end], darkness)
+  claim board.canvas.has_ink_of(board.pegs, thread.route[start..end], thread.layer, darkness)
 
-  prove every i, cell in board.canvas.cells {
-    route_ink(grid, board.pegs, thread.route[start..end], darkness, i) <= cell.ink
+  prove every i, ink in board.canvas.ink[thread.layer] {
+    route_ink(grid, board.pegs, thread.route[start..end], darkness, i) <= ink
   } by {
     part_has_less_ink(grid, board.pegs, thread.route, start, end, darkness, i)
   }

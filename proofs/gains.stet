@@ -2,47 +2,59 @@
 
 part of canvas
 
-proof fn error_by_index(canvas: Canvas) {
-  claim canvas.error == range_list(0, canvas.cells.size).sum(i => canvas.cells[i].error_with(0))
+proof fn error_by_index(canvas: Canvas, layer: Int) {
+  claim canvas.error == range_list(0, canvas.cells.size).sum(i => canvas.error_with(i, layer, 0))
 }
 
 pub proof fn error_of_preview(canvas: Canvas, picture: Picture, preview: [u8]) {
   require canvas.is_of(picture), preview.size == canvas.cells.size
-  require every i, shade in preview { shade == shade_under(canvas.cells[i].ink) }
+  require every i, shade in preview { shade == canvas.cells[i].shade }
   claim canvas.error == range_list(0, preview.size).sum(cell => {
     cell_error(preview[cell], picture.shades[cell], picture.importance[cell])
   })
 }
 
-proof fn gain_of_one(canvas: Canvas, pegs: [Peg], from: Int, to: Int, darkness: u8) {
+proof fn gain_of_one(canvas: Canvas, pegs: [Peg], from: Int, to: Int, layer: Int, darkness: u8) {
   require 0 <= from < pegs.size, 0 <= to < pegs.size
-  claim canvas.error - canvas.error_after(pegs, [], [from, to], darkness)
+  claim canvas.error - canvas.error_after(pegs, [], [from, to], layer, darkness)
     == range_list(0, canvas.cells.size).sum(
-      i => canvas.cells[i].gain_from(
+      i => canvas.gain_from(
+        i,
+        layer,
         line.ink_laid(canvas.grid, pegs[from], pegs[to], darkness, i),
         0,
       )
     )
 
-  error_by_index(canvas)
+  error_by_index(canvas, layer)
   prove every i: Int {
     route_ink(canvas.grid, pegs, [from, to], darkness, i)
       == line.ink_laid(canvas.grid, pegs[from], pegs[to], darkness, i)
   }
 }
 
-proof fn gain_of_two(canvas: Canvas, pegs: [Peg], from: Int, via: Int, to: Int, darkness: u8) {
+proof fn gain_of_two(
+  canvas: Canvas,
+  pegs: [Peg],
+  from: Int,
+  via: Int,
+  to: Int,
+  layer: Int,
+  darkness: u8,
+) {
   require 0 <= from < pegs.size, 0 <= via < pegs.size, 0 <= to < pegs.size
-  claim canvas.error - canvas.error_after(pegs, [], [from, via, to], darkness)
+  claim canvas.error - canvas.error_after(pegs, [], [from, via, to], layer, darkness)
     == range_list(0, canvas.cells.size).sum(
-      i => canvas.cells[i].gain_from(
+      i => canvas.gain_from(
+        i,
+        layer,
         line.ink_laid(canvas.grid, pegs[from], pegs[via], darkness, i)
           + line.ink_laid(canvas.grid, pegs[via], pegs[to], darkness, i),
         0,
       )
     )
 
-  error_by_index(canvas)
+  error_by_index(canvas, layer)
   prove every i: Int {
     route_ink(canvas.grid, pegs, [from, via, to], darkness, i)
       == line.ink_laid(canvas.grid, pegs[from], pegs[via], darkness, i)
@@ -56,41 +68,50 @@ proof fn error_after_erasing(
   pegs: [Peg],
   removed: [Int],
   added: [Int],
+  layer: Int,
   darkness: u8,
 ) {
-  require erased.is_like(canvas)
-  require every i, cell in canvas.cells {
-    erased.cells[i].ink == cell.ink - route_ink(canvas.grid, pegs, removed, darkness, i)
+  require 0 <= layer < canvas.ink.size, erased.differs_only_in(layer, canvas)
+  require every i, ink in canvas.ink[layer] {
+    erased.ink[layer][i] == ink - route_ink(canvas.grid, pegs, removed, darkness, i)
   }
 
-  claim erased.error_after(pegs, [], added, darkness)
-    == canvas.error_after(pegs, removed, added, darkness)
+  claim erased.error_after(pegs, [], added, layer, darkness)
+    == canvas.error_after(pegs, removed, added, layer, darkness)
 }
 
-proof fn error_either_way(canvas: Canvas, pegs: [Peg], from: Int, to: Int, darkness: u8) {
+proof fn error_either_way(
+  canvas: Canvas,
+  pegs: [Peg],
+  from: Int,
+  to: Int,
+  layer: Int,
+  darkness: u8,
+) {
   require 0 <= from < pegs.size, 0 <= to < pegs.size
-  claim canvas.error_after(pegs, [], [from, to], darkness)
-    == canvas.error_after(pegs, [], [to, from], darkness)
+  claim canvas.error_after(pegs, [], [from, to], layer, darkness)
+    == canvas.error_after(pegs, [], [to, from], layer, darkness)
 
   line.either_way(canvas.grid, pegs[from], pegs[to], darkness)
-  gain_of_one(canvas, pegs, from, to, darkness)
-  gain_of_one(canvas, pegs, to, from, darkness)
+  gain_of_one(canvas, pegs, from, to, layer, darkness)
+  gain_of_one(canvas, pegs, to, from, layer, darkness)
 }
 
-spec fn Canvas.gain_ahead(self, walk: line.Walk, ink: Int) -> Int {
+spec fn Canvas.gain_ahead(self, walk: line.Walk, layer: Int, ink: Int) -> Int {
   range_list(0, @cells.size)
-    .sum(i => if walk.will_visit(i) { @cells[i].gain_from(ink, 0) } else { 0 })
+    .sum(i => if walk.will_visit(i) { @gain_from(i, layer, ink, 0) } else { 0 })
 }
 
 spec fn Canvas.correction_ahead(
   self,
   first: line.Walk,
   second: line.Walk,
+  layer: Int,
   first_ink: Int,
   ink: Int,
 ) -> Int {
   range_list(0, @cells.size).sum(i => if first.will_visit(i) and second.will_visit(i) {
-    @cells[i].gain_from(ink, first_ink) - @cells[i].gain_from(ink, 0)
+    @gain_from(i, layer, ink, first_ink) - @gain_from(i, layer, ink, 0)
   } else {
     0
   })
