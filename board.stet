@@ -2,7 +2,7 @@
 // keeps the rules whatever a search proposes.
 
 import ./canvas { Canvas, route_ink, stretch_ink }
-import ./layers { Palette }
+import ./layers { Palette, group_into_layers, layer_of, layer_shades }
 import ./layout { Layout, Strand }
 import ./pegs { Count, Peg, route_length, span_at, thread_needed }
 import ./picture { Grid, Picture }
@@ -12,7 +12,8 @@ part proofs/board
 
 pub data Spool {
   length: Count,
-  darkness: u8,  // How many shades darker a level stretch makes each cell that it crosses.
+  darkness: u8,   // How much of a cell a level stretch hides, out of 255, whatever its shade.
+  shade: u8 = 0,  // The thread's own, from 0 for black to 255 for white.
 }
 
 pub data Thread { spool: Spool, layer: Size, route: List<Int>, length: Int }
@@ -82,19 +83,25 @@ pub spec fn ink_on(grid: Grid, pegs: [Peg], threads: [Thread], layer: Int, cell:
   })
 }
 
-pub fn Board.new(picture: Picture, pegs: [Peg], spools: [Spool]) -> Board {
+pub fn Board.new(picture: Picture, pegs: [Peg], spools: [Spool], board_shade: u8 = 255) -> Board {
   claim never panics except [canvas.too_many_cells]
   claim result.picture == picture
     and result.pegs == pegs
-    and result.errors == [canvas.bare_error(picture, 255)]
-  claim result.threads.size == spools.size
-    and every i, thread in result.threads { thread.spool == spools[i] }
+    and result.errors == [canvas.bare_error(picture, board_shade)]
+  claim result.canvas.palette.board == board_shade
+    and result.canvas.palette.layers == layer_shades(spools)
+  claim result.threads.size == spools.size and every i, thread in result.threads {
+    thread.spool == spools[i] and thread.layer == layer_of(spools, i)
+  }
 
-  bare = Canvas(picture, Palette { board: 255, layers: [0] })
+  (shades, layers) = group_into_layers(spools)
+  bare = Canvas(picture, Palette { board: board_shade, layers: shades })
   Board {
     picture,
     pegs,
-    threads: spools.map(spool => Thread { spool, layer: 0, route: [], length: 0 }),
+    threads: List.filled_by(spools.size, i => {
+      Thread { spool: spools[i], layer: layers[i], route: [], length: 0 }
+    }),
     errors: [bare.error],
     canvas: bare,
     turns: List.filled(pegs.size, 0),

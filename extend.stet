@@ -24,8 +24,9 @@ pub fn extend_threads(edit board: Board) -> List<Stop> {
   claim board.canvas.error < old board.canvas.error or identical(board, old board)
   claim every spool, stop in result { board.layout().stops_for(spool, stop) }
 
-  // One spool's ink can make a stretch worthwhile for an earlier one, by blackening a cell that it
-  // would have spoiled. So the reasons only count once a whole pass has added nothing.
+  // One spool's ink can make a stretch worthwhile for an earlier one, by hiding a cell that it
+  // would have spoiled or by lightening one too much. So the reasons only count once a whole pass
+  // has added nothing.
   loop {
     decreases board.canvas.error
 

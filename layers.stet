@@ -3,8 +3,48 @@
 // A layer's ink on a cell is the sum of its stretches' cover there. The sum carries on past 255,
 // though the cover doesn't, so that taking a stretch off restores the cell exactly.
 
+import ./board { Spool }
+
 // The board's shade, and each layer's from the bottom up.
 pub data Palette { board: u8, layers: List<u8> }
+
+// The layers' shades. Spools that are next to each other and have the same shade make one layer.
+pub spec fn layer_shades(spools: [Spool]) -> [u8] {
+  claim result.size <= spools.size and result.last() == spools.last()?.shade
+
+  top = spools.last() else return []
+  below = spools[..spools.size - 1]
+  if below.last()?.shade == top.shade {
+    layer_shades(below)
+  } else {
+    layer_shades(below) + [top.shade]
+  }
+}
+
+// A spool is in the top layer of those that are wound up to and including it.
+pub spec fn layer_of(spools: [Spool], spool: Int) -> Int {
+  if 0 <= spool < spools.size { layer_shades(spools[..spool + 1]).size - 1 } else { 0 }
+}
+
+// Returns the layers' shades, and which layer each spool is in.
+pub fn group_into_layers(spools: [Spool]) -> (List<u8>, List<Size>) {
+  claim never panics
+  claim result.0 == layer_shades(spools) and result.1.size == spools.size
+  claim every spool, layer in result.1 {
+    layer == layer_of(spools, spool) and layer < result.0.size
+  }
+
+  var shades = List<u8>(), layers = List<Size>()
+  for done, spool in spools {
+    invariant shades == layer_shades(spools[..done]) and layers.size == done
+    invariant every i, layer in layers { layer == layer_of(spools, i) and layer < shades.size }
+
+    if shades.last() != spool.shade { shades.push(spool.shade) }
+    layers.push(shades.size - 1)
+  }
+
+  (shades, layers)
+}
 
 // Whether it's one layer of black thread on a white board, where ink just subtracts from a shade.
 pub inline fn Palette.is_black_on_white(self) -> Bool {

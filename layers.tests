@@ -25,3 +25,9 @@ test "more ink goes in its own layer, and covers no more than the whole cell" {
   expect palette.shade_with([[200], [100]], 0, 1, 100) == 212
   expect palette.shade_with([[0], [u32.max_value()]], 0, 0, 722) == 255
 }
+
+test "only neighboring spools of the same shade share a layer" {
+  spools = [u8(0), 0, 255, 0, 7, 7].map(shade => Spool { length: 9, darkness: 9, shade })
+  expect group_into_layers(spools) == ([0, 255, 0, 7], [0, 0, 1, 2, 3, 3])
+  expect group_into_layers([]) == ([], [])
+}

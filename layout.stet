@@ -1,5 +1,6 @@
-// The terms in which claims judge a choice of routes. They go by the picture, the pegs and the
-// spools alone, and not by any total that the search keeps. None of this is compiled.
+// The terms in which claims judge a choice of routes. They go by the picture, the board's shade,
+// the pegs and the spools alone, and not by any total that the search keeps. None of this is
+// compiled.
 
 import ./board { Spool }
 import ./canvas { cell_error, route_ink }

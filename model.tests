@@ -95,12 +95,14 @@ pub fn length_of(pegs: [Peg], route: [Int]) -> Int {
 }
 
 // All that a user provides. Its methods judge a list of routes, which has one for each spool.
-pub data Job { picture: Picture, pegs: List<Peg>, spools: List<Spool> }
+pub data Job { picture: Picture, pegs: List<Peg>, spools: List<Spool>, board_shade: u8 = 255 }
 
 pub fn Job.preview(self, routes: [List<Int>]) -> List<u8> {
-  windings =
-    List.filled_by(routes.size, i => Winding { route: routes[i], darkness: @spools[i].darkness })
-  preview(@picture.grid, @pegs, windings)
+  windings = List.filled_by(routes.size, i => {
+    Winding { route: routes[i], darkness: @spools[i].darkness, shade: @spools[i].shade }
+  })
+
+  preview(@picture.grid, @pegs, windings, @board_shade)
 }
 
 pub fn Job.score(self, routes: [List<Int>]) -> Int { score(@picture, @preview(routes)) }

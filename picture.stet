@@ -14,7 +14,7 @@ pub data Grid {
 
 pub type Picture {
   pub readonly grid: Grid,
-  pub readonly shades: List<u8>,      // 0 is black, and 255 is the white of the bare board.
+  pub readonly shades: List<u8>,      // 0 is black, and 255 is white.
   pub readonly importance: List<u8>,  // What each cell's error is multiplied by.
 } where shades.size == importance.size
   claim @shades.size == @grid.columns * @grid.rows

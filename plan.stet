@@ -3,7 +3,7 @@
 import ./board { Spool }
 import ./canvas { bare_error, cell_error, route_ink }
 import ./extend { Stop }
-import ./layers { Palette }
+import ./layers { Palette, layer_of, layer_shades }
 import ./layout { Layout, Strand }
 import ./pegs { Peg, thread_needed }
 import ./picture { Picture }
@@ -15,6 +15,7 @@ pub data Winding {
   pegs: List<Int>,
   length: Int,
   stop: Stop,
+  shade: u8 = 0,  // The spool's.
 }
 
 // Why rerouting stopped.
@@ -30,6 +31,7 @@ pub data Plan {
   errors: List<Int>,  // The bare board's error, and then the error after each accepted change.
   rounds: Int,  // How many rounds of rerouting were made.
   ending: Ending,
+  board_shade: u8 = 255,
 }
 
 const pegs_per_line = 10
@@ -78,7 +80,27 @@ pub spec fn Plan.fits_pegs(self, pegs: [Peg]) -> Bool {
   }
 }
 
+pub spec fn Plan.has_shades_of(self, spools: [Spool], board_shade: u8) -> Bool {
+  @board_shade == board_shade
+    and @windings.size == spools.size
+    and every i, winding in @windings { winding.shade == spools[i].shade }
+}
+
 pub spec fn Plan.has_true_preview(self, picture: Picture, pegs: [Peg], spools: [Spool]) -> Bool {
+  @windings.size == spools.size
+    and @preview.size == picture.shades.size
+    and every cell, shade in @preview {
+      shade == layout_of(self, picture, pegs, spools).shade_on(cell)
+    }
+}
+
+// With black thread on a white board, each stretch just takes its ink off a cell's shade.
+pub spec fn Plan.has_black_on_white_preview(
+  self,
+  picture: Picture,
+  pegs: [Peg],
+  spools: [Spool],
+) -> Bool {
   @windings.size == spools.size
     and @preview.size == picture.shades.size
     and every cell, shade in @preview {
@@ -100,7 +122,7 @@ pub spec fn Plan.has_true_error(self, picture: Picture) -> Bool {
 
 pub spec fn Plan.only_improved(self, picture: Picture) -> Bool {
   @errors.size > 0
-    and @errors[0] == bare_error(picture, 255)
+    and @errors[0] == bare_error(picture, @board_shade)
     and @errors[@errors.size - 1] == @error
     and every i in 1..@errors.size { @errors[i] < @errors[i - 1] }
 }
@@ -113,6 +135,7 @@ pub spec fn Plan.has_true_stops(self, picture: Picture, pegs: [Peg], spools: [Sp
 
 pub spec fn layout_of(plan: Plan, picture: Picture, pegs: [Peg], spools: [Spool]) -> Layout {
   strands = range_list(0, min(spools.size, plan.windings.size))
-    .map(i => Strand { spool: spools[i], layer: 0, route: plan.windings[i].pegs })
-  Layout { picture, palette: Palette { board: 255, layers: [0] }, pegs, strands }
+    .map(i => Strand { spool: spools[i], layer: layer_of(spools, i), route: plan.windings[i].pegs })
+  palette = Palette { board: plan.board_shade, layers: layer_shades(spools) }
+  Layout { picture, palette, pegs, strands }
 }

@@ -30,21 +30,31 @@ pub type Winding = plan.Winding
 pub type Stop = extend.Stop
 pub type Ending = plan.Ending
 
-// Works out how to wind the spools, in the order given, so that they look like the picture.
+// Works out how to wind the spools, in the order given, so that they look like the picture. Each
+// lies on top of those before it, on a board whose shade is from 0 for black to 255 for white.
 //
 // After adding all the stretches that help, it makes up to `max_rounds` rounds of rerouting. Each
 // tries to move every visit to a better peg, and then adds any stretches that now help.
-pub fn wind(picture: Picture, pegs: [Peg], spools: [Spool], max_rounds: Count = 10) -> Plan
-    uses Log {
+pub fn wind(
+  picture: Picture,
+  pegs: [Peg],
+  spools: [Spool],
+  max_rounds: Count = 10,
+  board_shade: u8 = 255,
+) -> Plan uses Log {
   claim terminates
   claim never panics except [canvas.too_many_cells, canvas.too_much_ink]
   claim if picture.shades.size <= 1 << 38 { canvas.too_many_cells never called }
 
-  claim result.windings.size == spools.size
+  claim result.windings.size == spools.size and result.has_shades_of(spools, board_shade)
   claim result.has_unbroken_threads(pegs)
     and result.fits_spools(pegs, spools)
     and result.fits_pegs(pegs)
   claim result.has_true_preview(picture, pegs, spools) and result.has_true_error(picture)
+  claim if board_shade == 255 and every spool in spools { spool.shade == 0 } {
+    result.has_black_on_white_preview(picture, pegs, spools)
+  }
+
   claim result.only_improved(picture)
 
   // Every change to a thread is a call of `try_splice`.
@@ -54,7 +64,7 @@ pub fn wind(picture: Picture, pegs: [Peg], spools: [Spool], max_rounds: Count = 
   claim if result.ending is :settled { plan.layout_of(result, picture, pegs, spools).is_settled() }
   claim result.rounds <= max_rounds and (result.ending is :settled or result.rounds == max_rounds)
 
-  var board = Board(picture, pegs, spools)
+  var board = Board(picture, pegs, spools, board_shade)
   spec bare = board
   var stops = extend_threads(edit board)
   var rounds = 0, ending = Ending.round_limit
@@ -77,13 +87,20 @@ pub fn wind(picture: Picture, pegs: [Peg], spools: [Spool], max_rounds: Count = 
   spec inked = board.canvas
   planned = Plan {
     windings: List.filled_by(spools.size, i => {
-      Winding { pegs: board.threads[i].route, length: board.threads[i].length, stop: stops[i] }
+      thread = board.threads[i]
+      Winding {
+        pegs: thread.route,
+        length: thread.length,
+        stop: stops[i],
+        shade: thread.spool.shade,
+      }
     }),
     preview: board.canvas.shades(),
     error: board.canvas.error,
     errors: board.errors,
     rounds,
     ending,
+    board_shade,
   }
 
   // The proof of `has_true_error` takes a minute without this.

@@ -26,7 +26,9 @@ fn random_job(seed: Int) -> Job {
   }
 }
 
-fn Job.wound(self, max_rounds: Count = 100) -> Plan { wind(@picture, @pegs, @spools, max_rounds) }
+fn Job.wound(self, max_rounds: Count = 100) -> Plan {
+  wind(@picture, @pegs, @spools, max_rounds, @board_shade)
+}
 
 fn routes_of(planned: Plan) -> List<List<Int>> { planned.windings.map(winding => winding.pegs) }
 
@@ -136,21 +138,27 @@ test "with no spools, the plan is the bare board" {
   check_plan(job, job.wound())
 }
 
-test "any pegs and spools give a plan that keeps the rules" (
+test "any pegs, spools and board give a plan that keeps the rules" (
   cell_size: CellSize,
   shades: [u8; 6],
   importance: [u8; 6],
   places: [Peg; 4],
   spools: [Spool; 2],
+  board_shade: u8,
 ) {
   grid = Grid { columns: 3, rows: 2, cell_size }
   job = Job {
     picture: Picture(grid, copy shades[..], copy importance[..]),
     pegs: copy places[..],
     spools: copy spools[..],
+    board_shade,
   }
 
   check_plan(job, job.wound())
+
+  black = job.spools.map(spool => Spool { ..spool, shade: 0 })
+  black_on_white = Job { ..job, spools: black, board_shade: 255 }
+  check_plan(black_on_white, black_on_white.wound())
 }
 
 test "rerouting carries on from the greedy plan, and keeps the rules after every round" {
@@ -272,4 +280,75 @@ test "black thread on a white board gets the plans and sheets that it always has
   }
 
   expect checksum == 1_143_301_606
+}
+
+// One cell between two pegs, so a spool of length 10 has one stretch in it. Each spool is given as
+// its length, darkness and shade.
+fn one_cell(wanted: u8, spools: [(Count, u8, u8)], board_shade: u8 = 255) -> Job {
+  Job {
+    picture: Picture(Grid { columns: 1, rows: 1, cell_size: 10 }, [wanted], [1]),
+    pegs: [Peg { x: 0, y: 5, capacity: 10 }, Peg { x: 10, y: 5, capacity: 10 }],
+    spools: spools.map(((length, darkness, shade)) => Spool { length, darkness, shade }),
+    board_shade,
+  }
+}
+
+test "white thread lightens a black board" {
+  planned = one_cell(200, [(1000, 100, 255)], board_shade: 0).wound()
+  expect routes_of(planned) == [[0, 1, 0]] and planned.windings[0].length == 20
+  expect planned.preview == [200] and planned.errors == [40_000, 10_000, 0]
+}
+
+test "gray thread never makes black" {
+  planned = one_cell(0, [(1000, 100, 128)]).wound()
+  expect routes_of(planned) == [[0, 1, 0, 1]] and planned.windings[0].stop == :nothing_helps
+  expect planned.preview == [128] and planned.errors == [65_025, 42_025, 24_025, 16_384]
+}
+
+test "two black spools make one layer, unless a white one is listed between them" {
+  together = one_cell(0, [(10, 100, 0), (10, 100, 0)]).wound()
+  expect routes_of(together) == [[0, 1], [0, 1]] and together.preview == [55]
+
+  parted = one_cell(0, [(10, 100, 0), (10, 100, 255), (10, 100, 0)]).wound()
+  expect routes_of(parted) == [[0, 1], [], [0, 1]]
+  expect parted.preview == [94] and parted.errors == [65_025, 24_025, 8836]
+}
+
+test "the order of the spools matters" {
+  white_on_top = one_cell(100, [(10, 200, 0), (10, 60, 255)]).wound()
+  expect routes_of(white_on_top) == [[0, 1], [0, 1]]
+  expect white_on_top.preview == [102] and white_on_top.errors == [24_025, 2025, 4]
+
+  black_on_top = one_cell(100, [(10, 60, 255), (10, 200, 0)]).wound()
+  expect routes_of(black_on_top) == [[], [0, 1]] and black_on_top.windings[0].stop == :nothing_helps
+  expect black_on_top.preview == [55]
+}
+
+test "black goes on again beneath white" {
+  planned = one_cell(100, [(1000, 100, 0), (10, 100, 255)]).wound()
+  expect routes_of(planned) == [[0, 1, 0, 1], [0, 1]]
+  expect planned.preview == [100] and planned.errors == [24_025, 3025, 2025, 1089, 0]
+}
+
+test "rerouting drops a stretch from beneath a layer" {
+  job = one_cell(110, [(1000, 100, 0), (10, 160, 50)])
+  planned = job.wound()
+  expect routes_of(planned) == [[], [0, 1]] and planned.ending == :settled
+  expect planned.preview == [126] and planned.errors == [21_025, 2025, 441, 256]
+
+  greedy = job.wound(max_rounds: 0)
+  expect routes_of(greedy) == [[0, 1], [0, 1]] and greedy.preview == [89]
+}
+
+test "a gray board that matches the picture is left bare" {
+  planned = one_cell(128, [(1000, 100, 0), (1000, 100, 255)], board_shade: 128).wound()
+  expect planned.windings.all(winding => winding.pegs.is_empty() and winding.stop == :nothing_helps)
+  expect planned.preview == [128] and planned.errors == [0]
+}
+
+// The cell ends up too dark, and the white spool would mend that if it lay on top.
+test "a stretch that would be wholly hidden doesn't help" {
+  planned = one_cell(100, [(1000, 60, 255), (10, 255, 50)]).wound()
+  expect routes_of(planned) == [[], [0, 1]] and planned.windings[0].stop == :nothing_helps
+  expect planned.preview == [50]
 }
