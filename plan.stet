@@ -113,6 +113,14 @@ pub spec fn Plan.has_black_on_white_preview(
     }
 }
 
+// No cell is lighter than the lightest of the board and the threads, or darker than the darkest.
+pub spec fn Plan.stays_within_shades(self, spools: [Spool], board_shade: u8) -> Bool {
+  every shade in @preview {
+    (shade <= board_shade or any spool in spools { shade <= spool.shade })
+      and (shade >= board_shade or any spool in spools { shade >= spool.shade })
+  }
+}
+
 pub spec fn Plan.has_true_error(self, picture: Picture) -> Bool {
   @preview.size == picture.shades.size
     and @error == range_list(0, @preview.size).sum(cell => {

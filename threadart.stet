@@ -55,6 +55,7 @@ pub fn wind(
     result.has_black_on_white_preview(picture, pegs, spools)
   }
 
+  claim result.stays_within_shades(spools, board_shade)
   claim result.only_improved(picture)
 
   // Every change to a thread is a call of `try_splice`.

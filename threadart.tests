@@ -37,6 +37,11 @@ fn check_plan(job: Job, planned: Plan) {
   routes = routes_of(planned)
   expect routes.size == job.spools.size and job.pegs_hold(routes) and job.spools_last(routes)
   expect planned.preview == job.preview(routes)
+  given = job.spools.map(spool => spool.shade) + [job.board_shade]
+  for shade in planned.preview {
+    expect given.any(each => each <= shade) and given.any(each => each >= shade)
+  }
+
   expect planned.error == job.score(routes)
   expect planned.errors.first() == job.score([]) and planned.errors.last() == planned.error
   for i in 1..planned.errors.size { expect planned.errors[i] < planned.errors[i - 1] }
@@ -351,4 +356,66 @@ test "a stretch that would be wholly hidden doesn't help" {
   planned = one_cell(100, [(1000, 60, 255), (10, 255, 50)]).wound()
   expect routes_of(planned) == [[], [0, 1]] and planned.windings[0].stop == :nothing_helps
   expect planned.preview == [50]
+}
+
+// Up to five spools draw on three shades, so some share a layer, and some are the board's shade.
+fn shaded_job(seed: Int) -> Job {
+  drawn = if seed % 2 == 0 { random_job(seed) } else { dark_job(seed) }
+  var rng = random.new(-seed)
+  shades = [u8(0), 255, u8(rng.below(256))]
+  spools = List.filled_by(1 + rng.below(5), _ => Spool {
+    length: rng.below(30 * drawn.picture.grid.cell_size),
+    darkness: u8(rng.below(256)),
+    shade: shades[rng.below(3)],
+  })
+
+  Job { ..drawn, spools, board_shade: shades[rng.below(3)] }
+}
+
+test "in any shades, each stretch is the one that trying them all would choose" {
+  var stops = Set<Stop>()
+  for seed in 0..150 {
+    job = shaded_job(seed)
+    planned = job.wound(max_rounds: 0)
+    expect routes_of(planned) == job.greedy_routes()
+    check_plan(job, planned)
+    for winding in planned.windings { stops.add(winding.stop) }
+  }
+
+  expect stops.size == Stop.all.size
+}
+
+test "in any shades, a settled plan keeps the rules, and has no visit to move or drop" {
+  var improved = 0
+  for seed in 0..300 {
+    job = shaded_job(seed)
+    planned = job.wound()
+    check_plan(job, planned)
+    expect planned.ending == :settled and not job.can_reroute(routes_of(planned))
+    improved += Int(planned.error < job.wound(max_rounds: 0).error)
+  }
+
+  expect improved >= 30
+}
+
+// Black and white are treated alike, so this checks the general way of scoring against the quick
+// one.
+test "white on black gives the negative of what black on white gives the negative picture" {
+  for seed in 0..200 {
+    job = random_job(seed)
+    negative = Job {
+      picture: Picture(
+        job.picture.grid,
+        job.picture.shades.map(shade => 255 - shade),
+        job.picture.importance,
+      ),
+      pegs: job.pegs,
+      spools: job.spools.map(spool => Spool { ..spool, shade: 255 }),
+      board_shade: 0,
+    }
+
+    (planned, negative_plan) = (job.wound(), negative.wound())
+    expect routes_of(planned) == routes_of(negative_plan) and planned.errors == negative_plan.errors
+    expect planned.preview == negative_plan.preview.map(shade => 255 - shade)
+  }
 }
