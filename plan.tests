@@ -28,3 +28,44 @@ test "the instructions list every peg, ten to a line, and say why each spool sto
 
     """
 }
+
+test "one spool that isn't black, even an unused one, puts every shade on the sheet" {
+  windings: List<Winding> = [
+    Winding { pegs: [0, 1], length: 10, stop: :out_of_thread },
+    Winding { pegs: [], length: 0, stop: :nothing_helps, shade: 1 },
+  ]
+
+  plan = Plan { windings, preview: [], error: 0, errors: [0], rounds: 1, ending: :settled }
+  expect plan.instructions() == """
+    Board shade 255. Wind the spools in this order: each lies on top of those before it.
+
+    Spool 1 (shade 0): 1 stretch, length 10
+    Tie on at peg 0, and then wind to:
+         1 |    1
+    Tie off there: the spool is too short for any helpful stretch whose pegs have room.
+
+    Spool 2 (shade 1) isn't used: no further stretch would improve the picture.
+
+    Rerouting stopped after 1 round: a whole round found nothing to improve.
+
+    """
+}
+
+test "so does a board that isn't white, with black thread or none" {
+  bare = Plan {
+    windings: [],
+    preview: [],
+    error: 0,
+    errors: [0],
+    rounds: 1,
+    ending: :settled,
+    board_shade: 254,
+  }
+
+  heading =
+    "Board shade 254. Wind the spools in this order: each lies on top of those before it.\n\n"
+  expect bare.instructions().starts_with("{heading}Rerouting stopped")
+
+  black = Plan { ..bare, windings: [Winding { pegs: [], length: 0, stop: :pegs_full }] }
+  expect black.instructions().starts_with("{heading}Spool 1 (shade 0) isn't used: ")
+}

@@ -302,6 +302,11 @@ test "white thread lightens a black board" {
   planned = one_cell(200, [(1000, 100, 255)], board_shade: 0).wound()
   expect routes_of(planned) == [[0, 1, 0]] and planned.windings[0].length == 20
   expect planned.preview == [200] and planned.errors == [40_000, 10_000, 0]
+  expect planned.instructions().lines().first_items(3) == [
+    "Board shade 0. Wind the spools in this order: each lies on top of those before it.",
+    "",
+    "Spool 1 (shade 255): 2 stretches, length 20",
+  ]
 }
 
 test "gray thread never makes black" {
