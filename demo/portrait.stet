@@ -38,13 +38,24 @@ fn shade_at(x: F64, y: F64) -> F64 {
   shade
 }
 
-// The face matters most, and the corners not at all, since no thread can reach outside the ring.
+// No thread can reach outside the ring, so the corners don't matter at all.
+fn even_importance_at(x: F64, y: F64) -> F64 {
+  if (x - 0.5).hypot(y - 0.5) > 0.5 { 0.0 } else { 1.0 }
+}
+
+// The face matters most.
 fn importance_at(x: F64, y: F64) -> F64 {
-  if (x - 0.5).hypot(y - 0.5) > 0.5 { 0.0 } else { 1.0 + 3.0 * face.cover(x, y) }
+  even_importance_at(x, y) * (1.0 + 3.0 * face.cover(x, y))
 }
 
 pub fn portrait(grid: Grid) -> Picture {
   Picture(grid, sample(grid, shade_at), sample(grid, importance_at))
+}
+
+// The same face, half as bright again, with nothing to favor the face over the background.
+pub fn bright_portrait(grid: Grid) -> Picture {
+  shades = sample(grid, shade_at).map(shade => u8(min(Int(shade) * 3 / 2, 255)))
+  Picture(grid, shades, sample(grid, even_importance_at))
 }
 
 fn sample(grid: Grid, value_at: fn(F64, F64) -> F64) -> List<u8> {

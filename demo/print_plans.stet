@@ -1,6 +1,7 @@
-// Prints the whole plans for a portrait in faint thread and in dark thread, for test/cores.sh.
+// Prints the whole plans for a portrait in faint thread, in dark thread and in layers on a gray
+// board, for test/cores.sh.
 
-import threadart { Grid, Peg, Spool }
+import threadart { Grid, Peg, Plan, Spool }
 import ./portrait { portrait }
 
 fn main() {
@@ -12,7 +13,13 @@ fn main() {
       Spool { length: 300_000, darkness },
       Spool { length: 200_000, darkness: darkness / 2 },
     ]
-    plan = threadart.wind(picture, pegs, spools, max_rounds: 3)
-    Console.print("{plan.instructions()}{plan.errors}\n{plan.preview.map(shade => Int(shade))}")
+    print(threadart.wind(picture, pegs, spools, max_rounds: 3))
   }
+
+  layered = [u8(0), 255].map(shade => Spool { length: 300_000, darkness: 30, shade })
+  print(threadart.wind(picture, pegs, layered, max_rounds: 3, board_shade: 128))
+}
+
+fn print(plan: Plan) {
+  Console.print("{plan.instructions()}{plan.errors}\n{plan.preview.map(shade => Int(shade))}")
 }

@@ -8,7 +8,7 @@ stet build demo/print_plans.stet -o "$work/print_plans"
 cd "$work"
 
 STET_CORES=1 ./print_plans > 1.txt
-[ "$(grep -c '^Tie off' 1.txt)" -eq 4 ]
+[ "$(grep -c '^Tie off' 1.txt)" -eq 6 ]
 
 for cores in 2 3 8; do
   STET_CORES=$cores ./print_plans > $cores.txt

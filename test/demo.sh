@@ -18,3 +18,26 @@ tr -d ,. < printed.txt | awk '/^The error fell/ { good = $7 * 10 < $5 } END { ex
 # These were taken before thread and boards had shades, and mustn't change.
 [ "$(cksum < preview.pgm)" = "46795360 160015" ]
 [ "$(cksum < winding.txt)" = "278355176 21869" ]
+
+# On the bright portrait, white on top has to leave less than a third of the error of black alone.
+[ "$(wc -c < bright_picture.pgm)" -eq 160015 ]
+[ "$(wc -c < bright_preview.pgm)" -eq 160015 ]
+tr -d ,. < printed.txt | awk '
+  /black alone/ { alone = $NF }
+  /^With white on top/ { both = $NF }
+  END { exit !(both > 0 && both * 3 < alone) }'
+
+# The mean shade of the 6 by 6 cells around a column and row of the bright preview.
+shade_near() {
+  for row in $(seq $(($2 - 3)) $(($2 + 2))); do
+    od -An -v -tu1 -j $((15 + 400 * row + $1 - 3)) -N 6 bright_preview.pgm
+  done | awk '{ for (i = 1; i <= NF; i++) total += $i } END { print int(total / 36) }'
+}
+
+# The two eyes and the mouth are dark, against light cheeks and a light chin.
+[ "$(shade_near 164 187)" -lt 100 ]
+[ "$(shade_near 236 187)" -lt 100 ]
+[ "$(shade_near 200 280)" -lt 100 ]
+[ "$(shade_near 150 230)" -gt 180 ]
+[ "$(shade_near 250 230)" -gt 180 ]
+[ "$(shade_near 200 305)" -gt 180 ]
