@@ -2,7 +2,7 @@
 // keeps the rules whatever a search proposes.
 
 import ./canvas { Canvas, route_ink, stretch_ink }
-import ./layers { Palette, group_into_layers, layer_of, layer_shades }
+import ./layers { Palette, group_into_layers, inks_with, layer_of, layer_shades }
 import ./layout { Layout, Strand }
 import ./pegs { Count, Peg, route_length, span_at, thread_needed }
 import ./picture { Grid, Picture }

@@ -91,15 +91,23 @@ pub spec fn Canvas.error_after(
 ) -> Int {
   opaque
 
-  range_list(0, @cells.size).sum(i => {
-    more_ink =
-      route_ink(@grid, pegs, added, darkness, i) - route_ink(@grid, pegs, removed, darkness, i)
-    @error_with(i, layer, more_ink)
-  })
+  range_list(0, @cells.size)
+    .sum(i => @error_with(i, layer, @more_ink(pegs, removed, added, darkness, i)))
+}
+
+pub spec fn Canvas.more_ink(
+  self,
+  pegs: [Peg],
+  removed: [Int],
+  added: [Int],
+  darkness: u8,
+  at: Int,
+) -> Int {
+  route_ink(@grid, pegs, added, darkness, at) - route_ink(@grid, pegs, removed, darkness, at)
 }
 
 // What one cell's error would be with more ink in a layer.
-spec fn Canvas.error_with(self, at: Int, layer: Int, more_ink: Int) -> Int {
+pub spec fn Canvas.error_with(self, at: Int, layer: Int, more_ink: Int) -> Int {
   opaque
 
   cell = @cells.get(at) else return 0
@@ -180,12 +188,15 @@ pub fn Canvas.swap_if_better(
   error_before = @error
   @paint(:erase, pegs, removed, layer, darkness)
   @paint(:draw, pegs, added, layer, darkness)
-  prove @error == new_error by { error_by_index(self, layer) }
+  prove @error == new_error by {
+    error_after_swapping(old self, self, pegs, removed, added, layer, darkness)
+  }
+
   if @error < error_before { return true }
 
   @paint(:erase, pegs, added, layer, darkness)
   @paint(:draw, pegs, removed, layer, darkness)
-  prove @cells == old @cells
+  proof same_ink_same_canvas(self, old self, layer)
   false
 }
 

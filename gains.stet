@@ -8,7 +8,7 @@ inline fn Cell.gain(self, before: Int, after: Int) -> Int {
   proved require 0 <= before <= 255 and 0 <= after <= 255
   claim never panics
   claim result == cell_error(before, @wanted, @importance) - cell_error(after, @wanted, @importance)
-  claim result.abs() <= 1 << 26
+  claim result.abs() <= 1 << 24
 
   (before - after) * (before + after - 2 * Int(@wanted)) * @importance
 }
@@ -18,7 +18,7 @@ inline fn Canvas.cell_gain(self, at: Int, layer: Int, ink: Int, is_black_on_whit
   proved require 0 <= at < @cells.size and 0 <= layer < @ink.size and 0 <= ink <= 2 * line.max_ink
   proved require if is_black_on_white { @palette.is_black_on_white() }
   claim never panics
-  claim result == @gain_from(at, layer, ink, 0) and result.abs() <= 1 << 26
+  claim result == @gain_from(at, layer, ink, 0) and result.abs() <= 1 << 24
 
   cell = @cells[at]
   after = if is_black_on_white {
@@ -118,7 +118,7 @@ fn Canvas.gain_via(self, from: Peg, via: Peg, to: Peg, layer: Size, darkness: u8
   is_black_on_white = @palette.is_black_on_white()
   walk = line.Walk.near_bend(@grid, from, via, to)
   for at in walk {
-    invariant correction.abs() <= (walk.steps_left() - _rest.steps_left()) * (3 << 26)
+    invariant correction.abs() <= (walk.steps_left() - _rest.steps_left()) << 27
     invariant correction + @correction_ahead(first, _rest, layer, first_ink, ink)
       == @correction_ahead(first, walk, layer, first_ink, ink)
 

@@ -5,6 +5,8 @@
 
 import ./board { Spool }
 
+part proofs/layers
+
 // The board's shade, and each layer's from the bottom up.
 pub data Palette { board: u8, layers: List<u8> }
 

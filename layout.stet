@@ -32,11 +32,17 @@ pub spec fn Layout.ink_on(self, layer: Int, cell: Int) -> Int {
   })
 }
 
-pub spec fn Layout.shade_on(self, cell: Int) -> Int {
+// Each layer's ink on a cell.
+pub spec fn Layout.inks_on(self, cell: Int) -> [Int] {
   opaque
 
-  @palette.shade_under(range_list(0, @palette.layers.size).map(layer => @ink_on(layer, cell)))
+  claim result.size == @palette.layers.size
+  claim every layer, ink in result { ink == @ink_on(layer, cell) }
+
+  range_list(0, @palette.layers.size).map(layer => @ink_on(layer, cell))
 }
+
+pub spec fn Layout.shade_on(self, cell: Int) -> Int { @palette.shade_under(@inks_on(cell)) }
 
 pub spec fn Layout.turns_on(self, peg: Int) -> Int {
   @strands.sum(strand => visits_to(strand.route, peg))

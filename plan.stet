@@ -9,6 +9,8 @@ import ./pegs { Peg, thread_needed }
 import ./picture { Picture }
 import ./routes { is_route, visits_to }
 
+part proofs/plan
+
 // What to do with one spool.
 pub data Winding {
   // Positions in the list of pegs, in winding order. Empty if the spool isn't used.

@@ -5,7 +5,7 @@ pub module
 must only panic explicitly
 must terminate
 
-import ./board { Board }
+import ./board { Board, shades_are_true }
 import ./canvas { error_of_preview }
 import ./extend { extend_threads }
 import ./pegs
@@ -86,6 +86,7 @@ pub fn wind(
 
   spec layout = board.layout()
   spec inked = board.canvas
+  proof shades_are_true(board)
   planned = Plan {
     windings: List.filled_by(spools.size, i => {
       thread = board.threads[i]
@@ -108,5 +109,8 @@ pub fn wind(
   proof error_of_preview(inked, picture, planned.preview)
   prove plan.layout_of(planned, picture, pegs, spools).strands == layout.strands
   prove identical(plan.layout_of(planned, picture, pegs, spools), layout)
+  prove planned.has_true_preview(picture, pegs, spools)
+  proof plan.preview_is_between(planned, picture, pegs, spools)
+  proof plan.black_on_white_subtracts(planned, picture, pegs, spools)
   planned
 }

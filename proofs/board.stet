@@ -12,10 +12,17 @@ proof fn totals_are_true(board: Board) {
   }
 }
 
+pub proof fn shades_are_true(board: Board) {
+  claim every i, cell in board.canvas.cells { cell.shade == board.layout().shade_on(i) } by {
+    totals_are_true(board)
+    prove board.layout().inks_on(i) == inks_with(board.canvas.ink, i, 0, 0)
+  }
+}
+
 pub proof fn error_is_true(board: Board) {
   claim board.canvas.error == board.layout().error()
 
-  totals_are_true(board)
+  shades_are_true(board)
 }
 
 proof fn totals_after_rewinding(layout: Layout, spool: Int, route: [Int]) {
@@ -46,20 +53,45 @@ proof fn error_after_splice(board: Board, spool: Int, splice: Splice) {
   require splice.end <= thread.route.size, splice.keeps_ends(thread.route)
 
   removed = thread.route[splice.start..splice.end]
-  (grid, darkness) = (board.canvas.grid, thread.spool.darkness)
+  darkness = thread.spool.darkness
   claim board.layout_after(spool, splice).error()
     == board.canvas.error_after(board.pegs, removed, splice.section, thread.layer, darkness)
+
+  after = board.layout_after(spool, splice)
+  prove after.picture == board.picture and after.palette == board.canvas.palette
+  prove every i in 0..board.picture.shades.size {
+    canvas.cell_error(after.shade_on(i), after.picture.shades[i], after.picture.importance[i])
+      == board.canvas.error_with(
+        i,
+        thread.layer,
+        board.canvas.more_ink(board.pegs, removed, splice.section, darkness, i),
+      )
+  } by {
+    inks_after_splice(board, spool, splice, i)
+  }
+}
+
+proof fn inks_after_splice(board: Board, spool: Int, splice: Splice, cell: Int) {
+  require 0 <= spool < board.threads.size, 0 <= cell < board.canvas.cells.size
+
+  thread = board.threads[spool]
+
+  require splice.end <= thread.route.size, splice.keeps_ends(thread.route)
+
+  removed = thread.route[splice.start..splice.end]
+  (grid, darkness) = (board.canvas.grid, thread.spool.darkness)
+  more_ink = board.canvas.more_ink(board.pegs, removed, splice.section, darkness, cell)
+  claim board.layout_after(spool, splice).inks_on(cell)
+    == inks_with(board.canvas.ink, cell, thread.layer, more_ink)
 
   totals_are_true(board)
   totals_after_rewinding(board.layout(), spool, splice.spliced(thread.route))
   ink_after_splice(grid, board.pegs, thread.route, splice, darkness)
   prove board.layout().picture.grid == grid
   prove board.layout().route(spool) == thread.route
-  prove every i, ink in board.canvas.ink[thread.layer] {
-    board.layout_after(spool, splice).ink_on(thread.layer, i)
-      == ink
-        - route_ink(grid, board.pegs, removed, darkness, i)
-        + route_ink(grid, board.pegs, splice.section, darkness, i)
+  prove every layer, ink in board.canvas.ink {
+    board.layout_after(spool, splice).ink_on(layer, cell)
+      == ink[cell] + if layer == thread.layer { more_ink } else { 0 }
   }
 }
 

@@ -62,6 +62,57 @@ proof fn gain_of_two(
   }
 }
 
+proof fn same_ink_same_error(a: Canvas, b: Canvas, at: Int, layer: Int, more_a: Int, more_b: Int) {
+  require a.differs_only_in(layer, b), 0 <= layer < a.ink.size, 0 <= at < a.cells.size
+  require a.ink[layer][at] + more_a == b.ink[layer][at] + more_b
+  claim a.error_with(at, layer, more_a) == b.error_with(at, layer, more_b)
+
+  prove inks_with(a.ink, at, layer, more_a) == inks_with(b.ink, at, layer, more_b)
+}
+
+proof fn same_ink_same_canvas(a: Canvas, b: Canvas, layer: Int) {
+  require a.differs_only_in(layer, b), 0 <= layer < a.ink.size, a.ink[layer] == b.ink[layer]
+  claim identical(a, b)
+
+  prove a.ink == b.ink
+  prove a.cells == b.cells
+}
+
+proof fn error_after_swapping(
+  canvas: Canvas,
+  swapped: Canvas,
+  pegs: [Peg],
+  removed: [Int],
+  added: [Int],
+  layer: Int,
+  darkness: u8,
+) {
+  require 0 <= layer < canvas.ink.size, swapped.differs_only_in(layer, canvas)
+  require every i, ink in canvas.ink[layer] {
+    swapped.ink[layer][i]
+      == ink
+        - route_ink(canvas.grid, pegs, removed, darkness, i)
+        + route_ink(canvas.grid, pegs, added, darkness, i)
+  }
+
+  claim swapped.error == canvas.error_after(pegs, removed, added, layer, darkness)
+
+  error_by_index(swapped, layer)
+  prove every i in 0..canvas.cells.size {
+    swapped.error_with(i, layer, 0)
+      == canvas.error_with(i, layer, canvas.more_ink(pegs, removed, added, darkness, i))
+  } by {
+    same_ink_same_error(
+      swapped,
+      canvas,
+      i,
+      layer,
+      0,
+      canvas.more_ink(pegs, removed, added, darkness, i),
+    )
+  }
+}
+
 proof fn error_after_erasing(
   canvas: Canvas,
   erased: Canvas,
@@ -78,6 +129,20 @@ proof fn error_after_erasing(
 
   claim erased.error_after(pegs, [], added, layer, darkness)
     == canvas.error_after(pegs, removed, added, layer, darkness)
+
+  prove every i in 0..canvas.cells.size {
+    erased.error_with(i, layer, erased.more_ink(pegs, [], added, darkness, i))
+      == canvas.error_with(i, layer, canvas.more_ink(pegs, removed, added, darkness, i))
+  } by {
+    same_ink_same_error(
+      erased,
+      canvas,
+      i,
+      layer,
+      erased.more_ink(pegs, [], added, darkness, i),
+      canvas.more_ink(pegs, removed, added, darkness, i),
+    )
+  }
 }
 
 proof fn error_either_way(

@@ -1,0 +1,47 @@
+// What follows from the rules for layers.
+
+part of layers
+
+// The layers are as README.md describes them.
+pub proof fn layers_follow_the_list(spools: [Spool], spool: Int) {
+  require 0 <= spool < spools.size
+  claim layer_shades(spools).get(layer_of(spools, spool)) == spools[spool].shade
+  claim layer_of(spools, spool)
+    == if spool == 0 {
+      0
+    } else {
+      layer_of(spools, spool - 1) + Int(spools[spool].shade != spools[spool - 1].shade)
+    }
+
+  later_spools_keep_layers(spools, spool + 1)
+}
+
+proof fn later_spools_keep_layers(spools: [Spool], count: Int) {
+  require 0 <= count <= spools.size
+  claim layer_shades(spools[..count]).is_prefix_of(layer_shades(spools))
+
+  if count < spools.size { later_spools_keep_layers(spools[..spools.size - 1], count) }
+}
+
+pub proof fn black_spools_make_one_layer(spools: [Spool]) {
+  require every spool in spools { spool.shade == 0 }
+  claim layer_shades(spools) == if spools.size == 0 { [] } else { [u8(0)] }
+
+  if spools.size > 0 { black_spools_make_one_layer(spools[..spools.size - 1]) }
+}
+
+pub proof fn layers_have_spools_shades(spools: [Spool]) {
+  claim every shade in layer_shades(spools) {
+    any spool in spools { spool.shade == shade }
+  }
+
+  if spools.size > 0 { layers_have_spools_shades(spools[..spools.size - 1]) }
+}
+
+pub proof fn shade_is_between(palette: Palette, inks: [Int]) {
+  shade = palette.shade_under(inks)
+  claim shade <= palette.board or any layer in palette.layers { shade <= layer }
+  claim shade >= palette.board or any layer in palette.layers { shade >= layer }
+
+  if inks.size > 0 { shade_is_between(palette, inks[..inks.size - 1]) }
+}
