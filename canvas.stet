@@ -211,7 +211,6 @@ fn Canvas.add_ink(edit self, crossed: [Int], layer: Size, ink: Int) {
   }
 
   for done, at in crossed {
-    invariant @differs_only_in(layer, old self)
     invariant every i, had in old @ink[layer] {
       @ink[layer][i] == had + ink * crossed[..done].count(each => each == i)
     }

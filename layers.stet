@@ -37,10 +37,7 @@ pub fn group_into_layers(spools: [Spool]) -> (List<u8>, List<Size>) {
   }
 
   var shades = List<u8>(), layers = List<Size>()
-  for done, spool in spools {
-    invariant shades == layer_shades(spools[..done]) and layers.size == done
-    invariant every i, layer in layers { layer == layer_of(spools, i) and layer < shades.size }
-
+  for spool in spools {
     if shades.last() != spool.shade { shades.push(spool.shade) }
     layers.push(shades.size - 1)
   }
@@ -86,8 +83,6 @@ pub inline fn Palette.shade_with(self, ink: [List<u32>], cell: Int, layer: Int, 
 
   var shade = @board
   for number, thread in @layers {
-    invariant shade == @shade_under(inks[..number])
-
     total = Int(ink[number][cell]) + if number == layer { more } else { 0 }
     shade = covered(shade, thread, u8(min(total, 255)))
   }

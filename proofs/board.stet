@@ -58,7 +58,6 @@ proof fn error_after_splice(board: Board, spool: Int, splice: Splice) {
     == board.canvas.error_after(board.pegs, removed, splice.section, thread.layer, darkness)
 
   after = board.layout_after(spool, splice)
-  prove after.picture == board.picture and after.palette == board.canvas.palette
   prove every i in 0..board.picture.shades.size {
     canvas.cell_error(after.shade_on(i), after.picture.shades[i], after.picture.importance[i])
       == board.canvas.error_with(
@@ -84,11 +83,8 @@ proof fn inks_after_splice(board: Board, spool: Int, splice: Splice, cell: Int) 
   claim board.layout_after(spool, splice).inks_on(cell)
     == inks_with(board.canvas.ink, cell, thread.layer, more_ink)
 
-  totals_are_true(board)
   totals_after_rewinding(board.layout(), spool, splice.spliced(thread.route))
   ink_after_splice(grid, board.pegs, thread.route, splice, darkness)
-  prove board.layout().picture.grid == grid
-  prove board.layout().route(spool) == thread.route
   prove every layer, ink in board.canvas.ink {
     board.layout_after(spool, splice).ink_on(layer, cell)
       == ink[cell] + if layer == thread.layer { more_ink } else { 0 }

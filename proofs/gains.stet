@@ -73,9 +73,6 @@ proof fn same_ink_same_error(a: Canvas, b: Canvas, at: Int, layer: Int, more_a: 
 proof fn same_ink_same_canvas(a: Canvas, b: Canvas, layer: Int) {
   require a.differs_only_in(layer, b), 0 <= layer < a.ink.size, a.ink[layer] == b.ink[layer]
   claim identical(a, b)
-
-  prove a.ink == b.ink
-  prove a.cells == b.cells
 }
 
 proof fn error_after_swapping(

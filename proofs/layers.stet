@@ -12,15 +12,6 @@ pub proof fn layers_follow_the_list(spools: [Spool], spool: Int) {
     } else {
       layer_of(spools, spool - 1) + Int(spools[spool].shade != spools[spool - 1].shade)
     }
-
-  later_spools_keep_layers(spools, spool + 1)
-}
-
-proof fn later_spools_keep_layers(spools: [Spool], count: Int) {
-  require 0 <= count <= spools.size
-  claim layer_shades(spools[..count]).is_prefix_of(layer_shades(spools))
-
-  if count < spools.size { later_spools_keep_layers(spools[..spools.size - 1], count) }
 }
 
 pub proof fn black_spools_make_one_layer(spools: [Spool]) {

@@ -12,7 +12,6 @@ pub proof fn preview_is_between(plan: Plan, picture: Picture, pegs: [Peg], spool
     (shade <= plan.board_shade or any spool in spools { shade <= spool.shade })
       and (shade >= plan.board_shade or any spool in spools { shade >= spool.shade })
   } by {
-    prove shade == wound.palette.shade_under(wound.inks_on(cell))
     layers.shade_is_between(wound.palette, wound.inks_on(cell))
   }
 }
@@ -24,9 +23,7 @@ pub proof fn black_on_white_subtracts(plan: Plan, picture: Picture, pegs: [Peg],
   } by {
     spec wound = layout_of(plan, picture, pegs, spools)
     layers.black_spools_make_one_layer(spools)
-    prove every i in 0..spools.size { layer_of(spools, i) == 0 } by {
-      layers.black_spools_make_one_layer(spools[..i + 1])
-    }
+    prove every i in 0..spools.size { layer_of(spools, i) == 0 }
 
     prove every cell, shade in plan.preview {
       shade == max(
