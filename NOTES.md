@@ -1,7 +1,7 @@
 # Notes
 
 ## Open questions
-There are none.
+- **Does "needs no edits" cover a pattern that lists every field?** `Spool` and `Winding` gained `shade`, and `Plan` gained `board_shade`. They have defaults, so code that builds or reads these records is unchanged. But Stet makes a pattern such as `Winding { pegs, length, stop } = winding` name every field, so one like that needs a `..` added. Avoiding that would take a second set of types for shaded jobs.
 
 ## Rules that must always hold
 1. I can wind each spool without cutting it: every stretch starts at the peg where the last one ended, and goes to another peg that I have.

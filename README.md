@@ -28,33 +28,59 @@ Positions and lengths are whole numbers in any one unit, measured right and down
 |-|-|
 | `Picture(grid, shades, importance)` | One shade (0 is black, 255 white) and one importance (0 to 255) for each cell, a row at a time. It fails if either list is the wrong size. |
 | `Peg { x, y, capacity, turn_length }` | Where a peg stands, on or off the picture, how many turns it holds, and how much thread one turn takes (0 unless you say). `Peg.ring` makes a circle of them. |
-| `Spool { length, darkness }` | How much thread it has, and how many shades darker a level stretch makes a cell. For black thread, that's about 255 × its thickness ÷ `cell_size`. Spools are wound in the order given, so put the darkest first. |
-| `max_rounds` | An optional last argument to `wind`: the most rounds of rerouting, 10 by default. Each takes about twice as long as the first winding, and 0 skips them. |
+| `Spool { length, darkness, shade }` | How much thread it has, how much of a cell one level stretch hides (out of 255), and the thread's shade (0 unless you say). Whatever the shade, `darkness` is about 255 × the thread's thickness ÷ `cell_size`. Spools are wound in the order given, each on top of those before it. |
+| `max_rounds` | An optional argument to `wind`: the most rounds of rerouting, 10 by default. Each takes about twice as long as the first winding, and 0 skips them. |
+| `board_shade` | An optional argument to `wind`: the bare board's shade, 255 by default. |
 
 | The plan has | |
 |-|-|
-| `windings` | For each spool, its `pegs` in order (positions in your list, from 0), the `length` needed, and its `stop`: `:nothing_helps`, `:out_of_thread` or `:pegs_full`. |
+| `windings` | For each spool, its `pegs` in order (positions in your list, from 0), the `length` needed, its `shade`, and its `stop`: `:nothing_helps`, `:out_of_thread` or `:pegs_full`. |
 | `preview` | The shade of each cell once it's all wound. |
 | `error`, `errors` | The sum of importance × (preview − shade)² over the cells, and its history from the bare board through each accepted change. |
 | `rounds`, `ending` | How many rounds of rerouting were made, and why no more: `:settled` or `:round_limit`. |
-| `instructions()` | All the sequences as a sheet to wind from. |
+| `board_shade` | The shade that you gave. |
+| `instructions()` | All the sequences as a sheet to wind from. It gives the board's shade and each spool's, unless it's all black thread on a white board. |
 
-A stretch darkens one cell in each column whose middle it crosses, or in each row if it's taller than it's wide. A slanting stretch lays more thread in each cell, so its darkness is multiplied by its exact length over its longer side, to the nearest shade. Darkness adds up until a cell is black.
+A stretch covers one cell in each column whose middle it crosses, or in each row if it's taller than it's wide. A slanting stretch lays more thread in each cell, so its darkness is multiplied by its exact length over its longer side, to the nearest whole number.
 
-Thread has to cross the light parts to reach the dark ones, so pictures with plenty of middle gray work best. If a spool stops early with `:nothing_helps`, darken the picture or lower the background's importance. That reason only means that no stretch from the thread's last peg helps, so a few lines on white may be left half drawn. Each further spool starts afresh at the best stretch that's left.
+Spools that are next to each other in your list and have the same shade make one layer. A spool of another shade parts two layers, even if it goes unused. A layer's cover on a cell is the sum over its stretches, but 255 at most. Each cell starts at the board's shade, and each layer in turn changes it to the whole shade nearest to
+
+    (shade so far × (255 − cover) + thread's shade × cover) ÷ 255
+
+A spool that stops with `:nothing_helps` has no helpful stretch from its last peg, so a few lines on a bare board may be left half drawn. Add more spools to finish them, since each starts afresh at the best stretch that's left.
+
+## Choosing shades and their order
+- **Cover the picture's range.** No cell comes out lighter than the lightest of your board and threads, or darker than the darkest. Gray thread never makes black, however much of it you wind.
+- **Start with the thread that's furthest from the board:** black on a white board, or white on a black one. Thread of the board's own shade changes nothing as the bottom layer, so listed first it goes unused.
+- **Put the board's shade on top, to clear what the first thread spoils.** Black thread has to cross the light parts to reach the dark ones, so by itself it suits pictures with plenty of middle gray. For a bright portrait, list black and then white. The white clears the cheeks, and the black then goes on again beneath it to draw the eyes and mouth. Allow for more thread: the demo's bright portrait takes about 640 m of black alone, or 1,500 m of each.
+- **Keep spools of one shade together,** with the highest `darkness` first, so that they make one layer. More layers aren't always better, and each one adds time, and four bytes a cell. With 40 layers, a job of the demo's size took 35 to 50 seconds with no rerouting.
+- **Wind all of one spool before you start the next,** in the order on the sheet. Another order gives another picture.
+
+```stet
+black = Spool { length: 100_000, darkness: 25 }
+white = Spool { length: 100_000, darkness: 25, shade: 255 }
+
+bright = threadart.wind(picture, pegs, [black, white])
+dark = threadart.wind(picture, pegs, [white, black], board_shade: 0)
+```
+
+With only black thread, if a spool stops early with `:nothing_helps`, darken the picture or lower the background's importance.
 
 ## The demo
     stet build demo/main.stet -o tmp/demo && cd tmp && ./demo
 
-This winds a portrait of 400 × 400 cells on 240 pegs, and saves picture.pgm, preview.pgm and winding.txt. It takes about 4 to 8 seconds on four cores, depending on the machine. The plan is the same on any number of cores. slow/large.stet winds 1000 × 1000 cells on 500 pegs in one to two minutes.
+This winds a portrait of 400 × 400 cells on 240 pegs, and saves picture.pgm, preview.pgm and winding.txt. Then it winds a bright portrait in black and then white, and saves bright_picture.pgm and bright_preview.pgm. It takes about 10 seconds on four cores, depending on the machine. The plan is the same on any number of cores. slow/large.stet winds 1000 × 1000 cells on 500 pegs in one to two minutes, and slow/large_layers.stet does so in black and white, with two rounds, in about a minute.
 
 ## What's proved
-These hold for every call of `wind`, whatever the size of the job.
+These hold for every call of `wind`, whatever the size of the job and whatever its shades. A stretch or a move is always judged by the whole preview, with all its layers.
 - Each spool's sequence is one unbroken thread, which goes from one of your pegs to a different one at every step.
 - The length given is that sequence's stretches, each rounded up, plus its turns. It's no more than the spool has.
 - No peg takes more turns than it can hold, counting all the spools.
-- Every accepted change lowers the error. The history starts at the bare board's error, and ends at the preview's.
-- The preview is the darkness of exactly the stretches in the sequences. Each darkens just the cells that the rule above gives, by the amount that it gives.
+- Every accepted change lowers the error. The history starts at the bare board's error, in its own shade, and ends at the preview's.
+- The preview is what exactly the stretches in the sequences make of your board, laid in layers in your list's order and rounded after each layer. Each stretch covers just the cells that the rule above gives, by the amount that it gives.
+- No cell is lighter than the lightest of the board and the threads, or darker than the darkest.
+- With black thread on a white board, each cell is 255 less the sum of its stretches' cover, and 0 at the least.
+- The plan has the board's shade and each spool's, as you gave them.
 - A thread only ever grows by the most helpful stretch that fits, out of those from its last peg, or from any peg if it hasn't started. Ties go to the lowest peg numbers.
 - Each spool's `stop` is true of the finished plan, so no spool stops while a stretch from its last peg would help and fit. One from another peg still might, unless the spool is unused.
 - When a visit is rerouted, it makes the most helpful move that fits. In a `:settled` plan, no single visit could be moved or dropped in a way that fits and lowers the error, however dark the thread is. A plan that ends with `:round_limit` may still have such moves, and no plan is promised to be the best possible.
@@ -63,18 +89,19 @@ These hold for every call of `wind`, whatever the size of the job.
 
 `Picture` accepts exactly the lists that are the right size. `Peg.ring` gives the number of pegs, the capacity and the turn length that you ask for.
 
-The claims are at the top of `wind`, apart from the one about the most helpful move, which is on `reroute_visit`. plan.stet and layout.stet define most of their terms, and `darkens` and `ink_per_cell` in line.stet state the rule for a stretch.
+The claims are at the top of `wind`, apart from the one about the most helpful move, which is on `reroute_visit`. plan.stet and layout.stet define most of their terms, `darkens` and `ink_per_cell` in line.stet state the rule for a stretch, and `layer_shades`, `layer_of` and `shade_under` in layers.stet state the rules for layers.
 
 ## What's only tested
 - The order of the work: that spools are wound in the order given, that rerouting begins only when no stretch can be added, and that `rounds` counts the rounds. Small random jobs are compared with a slow model that tries everything.
+- That black thread on a white board gets the same plans and sheets as before there were shades. The demo's, and those of 1,500 small jobs, are compared with checksums from then.
 - That adding a stretch or moving a visit takes no longer on a very long thread. A test winds and reroutes 500,000 stretches.
 - That `Peg.ring` puts each peg at the whole position nearest to its place on the circle, and doesn't panic. Rings of up to 1,001 pegs are compared with a model that uses no floats.
-- The wording and layout of the sheet of instructions.
+- The wording and layout of the sheet of instructions, including the shades on it.
 - That the plan is the same on any number of cores. test/cores.sh compares 1, 2, 3 and 8, and the proofs take it that a parallel loop gives a plain loop's results.
-- That the picture looks right. The demo's thread has to take away nine tenths of the error.
+- That the picture looks right. The demo's thread has to take away nine tenths of the error. On the bright portrait, black and white have to leave under a third of what black alone leaves, with dark eyes and a dark mouth against light cheeks.
 
 ## What's checked at run time
 - A number outside its type's range, such as a negative capacity, panics. Test numbers from outside first, with `Count.of`, `Coordinate.of`, `Distance.of`, `Side.of` or `CellSize.of`.
-- `wind` panics if the picture has more than 2^38 cells, or if the darkness on one cell adds up to 2^32, which takes over eleven million stretches across it.
+- `wind` panics if the picture has more than 2^38 cells, or if one layer's stretches on one cell add up to a cover of 2^32, which takes over eleven million stretches across it.
 
 `stet add` reports 3 calls of `panic`, which are those two limits and one in `Peg.ring`. It also reports a few unproved guards, which the claims rule out, and `stet prove deps` checks that.

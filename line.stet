@@ -1,4 +1,5 @@
-// Which cells a stretch of thread darkens, and by how much.
+// Which cells a stretch of thread covers, and by how much. Here "darken" means cover, as it does in
+// a spool's `darkness`, whatever the thread's shade.
 //
 // A stretch that's at least as wide as it's tall darkens one cell in each column: the one where it
 // crosses the middle of that column. A taller stretch does the same for rows. The arithmetic is
@@ -14,7 +15,7 @@ pub const max_ink = 361
 
 pub type Ink = Int where 0 <= it <= max_ink
 
-// How much darker a stretch makes each of its cells. For a level or upright one, that's `darkness`.
+// How much of each of its cells a stretch hides. For a level or upright one, that's `darkness`.
 pub fn ink_per_cell(from: Peg, to: Peg, darkness: u8) -> Ink {
   claim never panics
 
