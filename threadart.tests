@@ -424,3 +424,15 @@ test "white on black gives the negative of what black on white gives the negativ
     expect planned.preview == negative_plan.preview.map(shade => 255 - shade)
   }
 }
+
+// The checksum was taken before spools had tails, and mustn't change.
+test "without tails, a job in any shades gets the plan and sheet that it always has" {
+  var checksum: u32 = 0
+  for seed in 0..500 {
+    planned = shaded_job(seed).wound()
+    checksum = crc.crc32(checksum, "{planned.instructions()}{planned.errors}")
+    checksum = crc.crc32(checksum, planned.preview)
+  }
+
+  expect checksum == 2_165_802_000
+}
