@@ -4,7 +4,9 @@
 import ./canvas { Canvas, route_ink, stretch_ink }
 import ./layers { Palette, group_into_layers, inks_with, layer_of, layer_shades }
 import ./layout { Layout, Strand }
-import ./pegs { Count, Peg, route_length, span_at, thread_needed }
+import ./pegs {
+  Count, Distance, Peg, length_with_tails, route_length, span_at, tails_needed, thread_needed,
+}
 import ./picture { Grid, Picture }
 import ./routes { Splice, is_route, stretch_sum_splice, visits_to, with_visit_moved }
 
@@ -12,8 +14,9 @@ part proofs/board
 
 pub data Spool {
   length: Count,
-  darkness: u8,   // How much of a cell a level stretch hides, out of 255, whatever its shade.
-  shade: u8 = 0,  // The thread's own, from 0 for black to 255 for white.
+  darkness: u8,        // How much of a cell a level stretch hides, out of 255, whatever its shade.
+  shade: u8 = 0,       // The thread's own, from 0 for black to 255 for white.
+  tail: Distance = 0,  // The loose thread to leave at each end. It comes out of `length`.
 }
 
 pub data Thread { spool: Spool, layer: Size, route: List<Int>, length: Int }
@@ -31,7 +34,8 @@ pub type Board {
     is_route(@pegs.size, thread.route) and thread.route.size != 1
   }
   claim every thread in @threads {
-    thread.length == thread_needed(@pegs, thread.route) and thread.length <= thread.spool.length
+    thread.length == length_with_tails(@pegs, thread.route, thread.spool.tail)
+      and thread.length <= thread.spool.length
   }
   claim @turns.size == @pegs.size and every number, peg in @pegs {
     @turns[number] == turns_on(@threads, number) and @turns[number] <= peg.capacity
@@ -209,7 +213,15 @@ pub spec fn Board.has_room(self, removed: [Int], added: [Int]) -> Bool {
 }
 
 pub spec fn Board.has_thread(self, thread: Thread, removed: [Int], added: [Int]) -> Bool {
-  thread.length - thread_needed(@pegs, removed) + thread_needed(@pegs, added) <= thread.spool.length
+  thread.length_after(@pegs, removed, added) <= thread.spool.length
+}
+
+spec fn Thread.length_after(self, pegs: [Peg], removed: [Int], added: [Int]) -> Int {
+  @length
+    - thread_needed(pegs, removed)
+    + thread_needed(pegs, added)
+    - tails_needed(@route.size, @spool.tail)
+    + tails_needed(@route.size - removed.size + added.size, @spool.tail)
 }
 
 fn Thread.extra_length(self, pegs: [Peg], splice: Splice) -> i128 {
@@ -217,11 +229,16 @@ fn Thread.extra_length(self, pegs: [Peg], splice: Splice) -> i128 {
     and every peg in splice.section { 0 <= peg < pegs.size }
   require splice.end <= @route.size
   claim never panics
-  claim result
-    == thread_needed(pegs, splice.section) - thread_needed(pegs, @route[splice.start..splice.end])
+  claim @length + result == @length_after(pegs, @route[splice.start..splice.end], splice.section)
   claim result.abs() <= 1 << 100
 
-  route_length(pegs, splice.section) - route_length(pegs, @route[splice.start..splice.end])
+  removed = @route[splice.start..splice.end]
+
+  // A thread gets its two tails when it starts, and gives them back if rerouting empties it.
+  was_used = not @route.is_empty()
+  is_used = removed.size < @route.size or not splice.section.is_empty()
+  more_tails = 2 * (Int(is_used) - Int(was_used))
+  route_length(pegs, splice.section) - route_length(pegs, removed) + more_tails * @spool.tail
 }
 
 // Makes the splice if it fits and lowers the error, and says whether it did.
@@ -257,10 +274,8 @@ pub fn Board.try_splice(edit self, spool: Size, splice: Splice) -> Bool {
 fn Thread.apply(edit self, grid: Grid, pegs: [Peg], splice: Splice) {
   proved require splice.end <= @route.size and splice.keeps_ends(@route)
   proved require is_route(pegs.size, @route) and is_route(pegs.size, splice.section)
-  proved require @length == thread_needed(pegs, @route)
-  proved require @length
-      - thread_needed(pegs, @route[splice.start..splice.end])
-      + thread_needed(pegs, splice.section)
+  proved require @length == length_with_tails(pegs, @route, @spool.tail)
+  proved require @length_after(pegs, @route[splice.start..splice.end], splice.section)
     <= @spool.length
   spec before = old self
   spec removed = before.route[splice.start..splice.end]
@@ -268,9 +283,8 @@ fn Thread.apply(edit self, grid: Grid, pegs: [Peg], splice: Splice) {
   claim @spool == before.spool and @layer == before.layer and is_route(pegs.size, @route)
   claim @route == splice.spliced(before.route)
   claim if before.route.size != 1 { @route.size != 1 }
-  claim @length == thread_needed(pegs, @route)
-  claim @length
-    == before.length - thread_needed(pegs, removed) + thread_needed(pegs, splice.section)
+  claim @length == length_with_tails(pegs, @route, @spool.tail)
+  claim @length == before.length_after(pegs, removed, splice.section)
   claim every peg: Int {
     visits_to(@route, peg)
       == visits_to(before.route, peg) - visits_to(removed, peg) + visits_to(splice.section, peg)
@@ -288,7 +302,8 @@ fn Thread.apply(edit self, grid: Grid, pegs: [Peg], splice: Splice) {
   proof stretch_sum_splice(@route, splice, (from, to) => span_at(pegs, from, to))
 
   // The new length is a route's, so it isn't negative.
-  prove @length + @extra_length(pegs, splice) == thread_needed(pegs, splice.spliced(@route))
+  prove @length + @extra_length(pegs, splice)
+    == length_with_tails(pegs, splice.spliced(@route), @spool.tail)
   @length = Int(@length + @extra_length(pegs, splice))
   @route.replace_range(splice.start, splice.end, splice.section)
 }

@@ -6,7 +6,7 @@ import ./board { Spool }
 import ./canvas { cell_error, route_ink }
 import ./extend { Stop }
 import ./layers { Palette }
-import ./pegs { Peg, thread_needed }
+import ./pegs { Peg, length_with_tails }
 import ./picture { Picture }
 import ./routes { visits_to, with_visit_moved }
 
@@ -65,7 +65,9 @@ pub spec fn Layout.pegs_hold(self) -> Bool {
 pub spec fn Layout.spools_last(self) -> Bool {
   opaque
 
-  every strand in @strands { thread_needed(@pegs, strand.route) <= strand.spool.length }
+  every strand in @strands {
+    length_with_tails(@pegs, strand.route, strand.spool.tail) <= strand.spool.length
+  }
 }
 
 pub spec fn Layout.fits(self) -> Bool { @pegs_hold() and @spools_last() }

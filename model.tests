@@ -88,8 +88,9 @@ pub fn score(picture: Picture, shades: [u8]) -> Int {
   total
 }
 
-pub fn length_of(pegs: [Peg], route: [Int]) -> Int {
-  var length = route.sum(peg => Int(pegs[peg].turn_length))
+pub fn length_of(pegs: [Peg], route: [Int], tail: Int) -> Int {
+  if route.is_empty() { return 0 }
+  var length = 2 * tail + route.sum(peg => Int(pegs[peg].turn_length))
   for i in 1..route.size { length += length_between(pegs[route[i - 1]], pegs[route[i]]) }
   length
 }
@@ -119,7 +120,7 @@ pub fn Job.pegs_hold(self, routes: [List<Int>]) -> Bool {
 
 pub fn Job.spools_last(self, routes: [List<Int>]) -> Bool {
   for i, route in routes {
-    if length_of(@pegs, route) > @spools[i].length { return false }
+    if length_of(@pegs, route, @spools[i].tail) > @spools[i].length { return false }
   }
 
   true

@@ -72,6 +72,16 @@ pub spec fn thread_needed(pegs: [Peg], route: [Int]) -> Int {
   route.sum(peg => turn_at(pegs, peg)) + stretch_sum(route, (from, to) => span_at(pegs, from, to))
 }
 
+// All that a route takes from its spool.
+pub spec fn length_with_tails(pegs: [Peg], route: [Int], tail: Distance) -> Int {
+  thread_needed(pegs, route) + tails_needed(route.size, tail)
+}
+
+// A spool that's used has a tail for tying on and one for tying off.
+pub spec fn tails_needed(visits: Int, tail: Distance) -> Int {
+  if visits > 0 { 2 * Int(tail) } else { 0 }
+}
+
 pub spec fn turn_at(pegs: [Peg], peg: Int) -> Int { pegs.get(peg)?.turn_length else 0 }
 
 pub spec fn span_at(pegs: [Peg], from: Int, to: Int) -> Int {

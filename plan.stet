@@ -5,7 +5,7 @@ import ./canvas { bare_error, cell_error, route_ink }
 import ./extend { Stop }
 import ./layers { Palette, layer_of, layer_shades }
 import ./layout { Layout, Strand }
-import ./pegs { Peg, thread_needed }
+import ./pegs { Peg, length_with_tails }
 import ./picture { Picture }
 import ./routes { is_route, visits_to }
 
@@ -15,7 +15,7 @@ part proofs/plan
 pub data Winding {
   // Positions in the list of pegs, in winding order. Empty if the spool isn't used.
   pegs: List<Int>,
-  length: Int,
+  length: Int,  // With both tails, if the spool is used.
   stop: Stop,
   shade: u8 = 0,  // The spool's.
 }
@@ -82,7 +82,8 @@ pub spec fn Plan.has_unbroken_threads(self, pegs: [Peg]) -> Bool {
 
 pub spec fn Plan.fits_spools(self, pegs: [Peg], spools: [Spool]) -> Bool {
   @windings.size == spools.size and every i, winding in @windings {
-    winding.length == thread_needed(pegs, winding.pegs) and winding.length <= spools[i].length
+    winding.length == length_with_tails(pegs, winding.pegs, spools[i].tail)
+      and winding.length <= spools[i].length
   }
 }
 

@@ -30,6 +30,12 @@ fn Job.wound(self, max_rounds: Count = 100) -> Plan {
   wind(@picture, @pegs, @spools, max_rounds, @board_shade)
 }
 
+fn Job.with_tails(self, tails: [Distance]) -> Job {
+  Job { ..self, spools: List.filled_by(@spools.size, i => Spool { ..@spools[i], tail: tails[i] }) }
+}
+
+fn lengths_of(planned: Plan) -> List<Int> { planned.windings.map(winding => winding.length) }
+
 fn routes_of(planned: Plan) -> List<List<Int>> { planned.windings.map(winding => winding.pegs) }
 
 // Holds a plan to the rules in NOTES.md, going only by its peg sequences.
@@ -49,7 +55,7 @@ fn check_plan(job: Job, planned: Plan) {
   for spool, winding in planned.windings {
     expect winding.pegs.size != 1
     for i in 1..winding.pegs.size { expect winding.pegs[i] != winding.pegs[i - 1] }
-    expect winding.length == model.length_of(job.pegs, winding.pegs)
+    expect winding.length == model.length_of(job.pegs, winding.pegs, job.spools[spool].tail)
     expect job.stop(routes, spool) == winding.stop
   }
 }
@@ -161,7 +167,11 @@ test "any pegs, spools and board give a plan that keeps the rules" (
 
   check_plan(job, job.wound())
 
-  black = job.spools.map(spool => Spool { ..spool, shade: 0 })
+  // A drawn tail often takes the whole spool.
+  untailed = job.with_tails([0, 0])
+  check_plan(untailed, untailed.wound())
+
+  black = untailed.spools.map(spool => Spool { ..spool, shade: 0 })
   black_on_white = Job { ..job, spools: black, board_shade: 255 }
   check_plan(black_on_white, black_on_white.wound())
 }
@@ -435,4 +445,112 @@ test "without tails, a job in any shades gets the plan and sheet that it always 
   }
 
   expect checksum == 2_165_802_000
+}
+
+test "a used spool's length has two tails in it" {
+  planned = one_cell(55, [(1000, 100, 0)]).with_tails([15]).wound()
+  expect routes_of(planned) == [[0, 1, 0]] and lengths_of(planned) == [50]
+  expect planned.preview == [55] and planned.errors == [40_000, 10_000, 0]
+}
+
+test "a tail is 0 unless it's given" {
+  job = one_cell(55, [(1000, 100, 0)])
+  planned = job.wound()
+  expect lengths_of(planned) == [20] and job.with_tails([0]).wound() == planned
+}
+
+test "tails are added to the turns" {
+  job = one_cell(55, [(1000, 100, 0)]).with_tails([15])
+  planned = Job { ..job, pegs: job.pegs.map(peg => Peg { ..peg, turn_length: 3 }) }.wound()
+  expect routes_of(planned) == [[0, 1, 0]] and lengths_of(planned) == [59]
+}
+
+test "a tail takes no room on a peg" {
+  job = one_cell(55, [(1000, 100, 0)]).with_tails([15])
+  planned = Job { ..job, pegs: job.pegs.map(peg => Peg { ..peg, capacity: 1 }) }.wound()
+  expect routes_of(planned) == [[0, 1]] and lengths_of(planned) == [40]
+  expect planned.preview == [155] and planned.windings[0].stop == :pegs_full
+}
+
+test "an unused spool has no tails" {
+  planned = one_cell(255, [(1000, 100, 0)]).with_tails([15]).wound()
+  expect routes_of(planned) == [[]] and lengths_of(planned) == [0]
+}
+
+test "each spool has its own tail" {
+  planned = one_cell(100, [(100_000, 200, 0), (1000, 60, 255)]).with_tails([1500, 0]).wound()
+  expect routes_of(planned) == [[0, 1], [0, 1]] and lengths_of(planned) == [3010, 10]
+  expect planned.preview == [102]
+}
+
+test "a spool that goes on again still has just two tails" {
+  planned = one_cell(100, [(1000, 100, 0), (10, 100, 255)]).with_tails([15, 0]).wound()
+  expect routes_of(planned) == [[0, 1, 0, 1], [0, 1]] and lengths_of(planned) == [60, 10]
+  expect planned.errors == [24_025, 3025, 2025, 1089, 0]
+}
+
+test "a spool that rerouting empties loses its tails" {
+  job = one_cell(110, [(1000, 100, 0), (10, 160, 50)]).with_tails([15, 0])
+  planned = job.wound()
+  expect routes_of(planned) == [[], [0, 1]] and lengths_of(planned) == [0, 10]
+  expect planned.errors == [21_025, 2025, 441, 256]
+
+  greedy = job.wound(max_rounds: 0)
+  expect routes_of(greedy) == [[0, 1], [0, 1]] and lengths_of(greedy) == [40, 10]
+}
+
+test "the tails have to fit on the spool too" {
+  for (length, tail, needed, stop) in [
+    (50, 15, 50, Stop.nothing_helps),
+    (49, 15, 40, Stop.out_of_thread),
+    (40, 15, 40, Stop.out_of_thread),
+    (39, 15, 0, Stop.out_of_thread),
+    (20, 15, 0, Stop.out_of_thread),
+    (0, 1_000_000_000, 0, Stop.out_of_thread),
+    (Int.max_value(), 1_000_000_000, 2_000_000_020, Stop.nothing_helps),
+  ] {
+    job = one_cell(55, [(length, 100, 0)]).with_tails([tail])
+    planned = job.wound()
+    expect lengths_of(planned) == [needed] and planned.windings[0].stop == stop
+    check_plan(job, planned)
+  }
+}
+
+// The tails are from nothing to more than the whole spool.
+fn tailed_job(seed: Int) -> Job {
+  job = shaded_job(seed)
+  var rng = random.new(seed + 1000)
+  job.with_tails(job.spools.map(_ => rng.below(8 * job.picture.grid.cell_size)))
+}
+
+test "with tails, each stretch is still the best that fits, and a settled plan keeps the rules" {
+  var shortened = 0
+  for seed in 0..150 {
+    job = tailed_job(seed)
+    greedy = job.wound(max_rounds: 0)
+    expect routes_of(greedy) == job.greedy_routes()
+    check_plan(job, greedy)
+
+    planned = job.wound()
+    check_plan(job, planned)
+    expect planned.ending == :settled and not job.can_reroute(routes_of(planned))
+    shortened += Int(routes_of(planned) != routes_of(shaded_job(seed).wound()))
+  }
+
+  expect shortened >= 30
+}
+
+test "tails change only the lengths, if each spool is longer by two of them" {
+  for seed in 0..300 {
+    job = tailed_job(seed)
+    longer = job.spools.map(spool => Spool { ..spool, length: spool.length + 2 * spool.tail })
+    (planned, plain) = (Job { ..job, spools: longer }.wound(), shaded_job(seed).wound())
+    expect routes_of(planned) == routes_of(plain)
+    expect planned.preview == plain.preview and planned.errors == plain.errors
+    for i, winding in plain.windings {
+      tails = if winding.pegs.is_empty() { 0 } else { 2 * job.spools[i].tail }
+      expect planned.windings[i].length == winding.length + tails
+      expect planned.windings[i].stop == winding.stop
+    }
+  }
 }

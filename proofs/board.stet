@@ -124,7 +124,7 @@ proof fn fit_after_splice(board: Board, spool: Int, splice: Splice) {
   prove thread.route == thread.route[..splice.start] + removed + thread.route[splice.end..]
   stretch_sum_splice(thread.route, splice, (from, to) => span_at(board.pegs, from, to))
   prove thread_needed(board.pegs, splice.spliced(thread.route))
-    == thread.length
+    == thread_needed(board.pegs, thread.route)
       - thread_needed(board.pegs, removed)
       + thread_needed(board.pegs, splice.section)
   prove board.layout_after(spool, splice).strands[spool].route == splice.spliced(thread.route)
