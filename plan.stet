@@ -5,7 +5,7 @@ import ./canvas { bare_error, cell_error, route_ink }
 import ./extend { Stop }
 import ./layers { Palette, layer_of, layer_shades }
 import ./layout { Layout, Strand }
-import ./pegs { Peg, length_with_tails }
+import ./pegs { Distance, Peg, length_with_tails }
 import ./picture { Picture }
 import ./routes { is_route, visits_to }
 
@@ -17,7 +17,8 @@ pub data Winding {
   pegs: List<Int>,
   length: Int,  // With both tails, if the spool is used.
   stop: Stop,
-  shade: u8 = 0,  // The spool's.
+  shade: u8 = 0,       // The spool's.
+  tail: Distance = 0,  // The spool's, even if it isn't used.
 }
 
 // Why rerouting stopped.
@@ -63,14 +64,15 @@ fn Winding.instructions(self, name: Str) -> Text {
   if @pegs.is_empty() { return "{name} isn't used: {@stop.explanation}.\n" }
 
   stretches = (@pegs.size - 1).with_noun("stretch", "stretches")
+  leaving = if @tail == 0 { "" } else { ", leaving a tail of {@tail.with_commas()}" }
   var sheet = "{name}: {stretches}, length {@length.with_commas()}\n"
-  sheet.add("Tie on at peg {@pegs[0]}, and then wind to:\n")
+  sheet.add("Tie on at peg {@pegs[0]}{leaving}, and then wind to:\n")
   for first in 1..@pegs.size by pegs_per_line {
     numbers = @pegs[first..].first_items(pegs_per_line).map(peg => "{peg}".pad_start(4))
     sheet.add("{"{first}".pad_start(6)} | {numbers.join(" ")}\n")
   }
 
-  sheet.add("Tie off there: {@stop.explanation}.\n")
+  sheet.add("Tie off there{leaving}: {@stop.explanation}.\n")
   sheet
 }
 
@@ -97,6 +99,10 @@ pub spec fn Plan.has_shades_of(self, spools: [Spool], board_shade: u8) -> Bool {
   @board_shade == board_shade
     and @windings.size == spools.size
     and every i, winding in @windings { winding.shade == spools[i].shade }
+}
+
+pub spec fn Plan.has_tails_of(self, spools: [Spool]) -> Bool {
+  @windings.size == spools.size and every i, winding in @windings { winding.tail == spools[i].tail }
 }
 
 pub spec fn Plan.has_true_preview(self, picture: Picture, pegs: [Peg], spools: [Spool]) -> Bool {

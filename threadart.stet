@@ -47,6 +47,7 @@ pub fn wind(
   claim if picture.shades.size <= 1 << 38 { canvas.too_many_cells never called }
 
   claim result.windings.size == spools.size and result.has_shades_of(spools, board_shade)
+  claim result.has_tails_of(spools)
   claim result.has_unbroken_threads(pegs)
     and result.fits_spools(pegs, spools)
     and result.fits_pegs(pegs)
@@ -95,6 +96,7 @@ pub fn wind(
         length: thread.length,
         stop: stops[i],
         shade: thread.spool.shade,
+        tail: thread.spool.tail,
       }
     }),
     preview: board.canvas.shades(),

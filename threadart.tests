@@ -56,6 +56,7 @@ fn check_plan(job: Job, planned: Plan) {
     expect winding.pegs.size != 1
     for i in 1..winding.pegs.size { expect winding.pegs[i] != winding.pegs[i - 1] }
     expect winding.length == model.length_of(job.pegs, winding.pegs, job.spools[spool].tail)
+    expect winding.tail == job.spools[spool].tail
     expect job.stop(routes, spool) == winding.stop
   }
 }
@@ -451,12 +452,24 @@ test "a used spool's length has two tails in it" {
   planned = one_cell(55, [(1000, 100, 0)]).with_tails([15]).wound()
   expect routes_of(planned) == [[0, 1, 0]] and lengths_of(planned) == [50]
   expect planned.preview == [55] and planned.errors == [40_000, 10_000, 0]
+  expect planned.instructions().lines().first_items(4) == [
+    "Spool 1: 2 stretches, length 50",
+    "Tie on at peg 0, leaving a tail of 15, and then wind to:",
+    "     1 |    1    0",
+    "Tie off there, leaving a tail of 15: no further stretch would improve the picture.",
+  ]
 }
 
 test "a tail is 0 unless it's given" {
   job = one_cell(55, [(1000, 100, 0)])
   planned = job.wound()
   expect lengths_of(planned) == [20] and job.with_tails([0]).wound() == planned
+  expect planned.instructions().lines().first_items(4) == [
+    "Spool 1: 2 stretches, length 20",
+    "Tie on at peg 0, and then wind to:",
+    "     1 |    1    0",
+    "Tie off there: no further stretch would improve the picture.",
+  ]
 }
 
 test "tails are added to the turns" {
@@ -475,12 +488,31 @@ test "a tail takes no room on a peg" {
 test "an unused spool has no tails" {
   planned = one_cell(255, [(1000, 100, 0)]).with_tails([15]).wound()
   expect routes_of(planned) == [[]] and lengths_of(planned) == [0]
+  expect planned.instructions().starts_with(
+    "Spool 1 isn't used: no further stretch would improve the picture.\n\nRerouting stopped"
+  )
 }
 
 test "each spool has its own tail" {
   planned = one_cell(100, [(100_000, 200, 0), (1000, 60, 255)]).with_tails([1500, 0]).wound()
   expect routes_of(planned) == [[0, 1], [0, 1]] and lengths_of(planned) == [3010, 10]
   expect planned.preview == [102]
+  expect planned.instructions() == """
+    Board shade 255. Wind the spools in this order: each lies on top of those before it.
+
+    Spool 1 (shade 0): 1 stretch, length 3,010
+    Tie on at peg 0, leaving a tail of 1,500, and then wind to:
+         1 |    1
+    Tie off there, leaving a tail of 1,500: no further stretch would improve the picture.
+
+    Spool 2 (shade 255): 1 stretch, length 10
+    Tie on at peg 0, and then wind to:
+         1 |    1
+    Tie off there: no further stretch would improve the picture.
+
+    Rerouting stopped after 1 round: a whole round found nothing to improve.
+
+    """
 }
 
 test "a spool that goes on again still has just two tails" {
