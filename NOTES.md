@@ -5,7 +5,7 @@ None.
 
 ## Rules that must always hold
 1. I can wind each spool without cutting it: every stretch starts at the peg where the last one ended, and goes to another peg that I have.
-2. I never run out of thread: the length that I'm told is the length that the sequence and its tails take, and it's no more than the spool has.
+2. I never run out of thread: the length that I'm told is the length that the sequence and its tails take, and all of that is no more than the spool has.
 3. No peg takes more turns than it can hold, counting all the spools.
 4. Every change that's accepted lowers the error score, so the picture never gets worse.
 5. If I wind the spools in the order listed, on a board of the shade that I gave, I get the preview. The score is that preview's score.
@@ -27,7 +27,6 @@ None.
 - Only the list of spools decides the layers, so a spool of another shade parts two layers even if it goes unused.
 - The sheet gives the board's shade and every spool's if the board isn't 255 or any spool isn't 0, even one that's unused. Otherwise it gives no shades.
 - A spool is `:out_of_thread` if more thread alone would let it go on, and `:pegs_full` if every helpful stretch needs a full peg, however much thread is left.
-- Tails come off the spool, so a stretch or a move only fits if it leaves enough for both (rule 2). A spool that's too short for its tails and any helpful stretch goes unused.
 - Rerouting moves one visit to another peg or drops it, and may leave a spool unused. It takes the most helpful move that fits, and never adds a visit in the middle.
 - A stretch that ends exactly on the middle of a column or row covers it at its left or top end, and not at the other. One that crosses on the border of two cells covers the lower or the right one.
 - Pegs are points: a stretch may pass over other pegs, and two pegs may stand in the same place.

@@ -28,18 +28,18 @@ Positions and lengths are whole numbers in any one unit, measured right and down
 |-|-|
 | `Picture(grid, shades, importance)` | One shade (0 is black, 255 white) and one importance (0 to 255) for each cell, a row at a time. It fails if either list is the wrong size. |
 | `Peg { x, y, capacity, turn_length }` | Where a peg stands, on or off the picture, how many turns it holds, and how much thread one turn takes (0 unless you say). `Peg.ring` makes a circle of them. |
-| `Spool { length, darkness, shade }` | How much thread it has, how much of a cell one level stretch hides (out of 255), and the thread's shade (0 unless you say). Whatever the shade, `darkness` is about 255 × the thread's thickness ÷ `cell_size`. Spools are wound in the order given, each on top of those before it. |
+| `Spool { length, darkness, shade, tail }` | How much thread it has, how much of a cell one level stretch hides (out of 255), the thread's shade, and how much loose thread to leave at each end, up to a billion. The shade and the tail are 0 unless you say. Whatever the shade, `darkness` is about 255 × the thread's thickness ÷ `cell_size`. Spools are wound in the order given, each on top of those before it. |
 | `max_rounds` | An optional argument to `wind`: the most rounds of rerouting, 10 by default. Each takes about twice as long as the first winding, and 0 skips them. |
 | `board_shade` | An optional argument to `wind`: the bare board's shade, 255 by default. |
 
 | The plan has | |
 |-|-|
-| `windings` | For each spool, its `pegs` in order (positions in your list, from 0), the `length` needed, its `shade`, and its `stop`: `:nothing_helps`, `:out_of_thread` or `:pegs_full`. |
+| `windings` | For each spool, its `pegs` in order (positions in your list, from 0), the `length` needed with its tails, its `shade` and `tail`, and its `stop`: `:nothing_helps`, `:out_of_thread` or `:pegs_full`. |
 | `preview` | The shade of each cell once it's all wound. |
 | `error`, `errors` | The sum of importance × (preview − shade)² over the cells, and its history from the bare board through each accepted change. |
 | `rounds`, `ending` | How many rounds of rerouting were made, and why no more: `:settled` or `:round_limit`. |
 | `board_shade` | The shade that you gave. |
-| `instructions()` | All the sequences as a sheet to wind from. It gives the board's shade and each spool's, unless it's all black thread on a white board. |
+| `instructions()` | All the sequences as a sheet to wind from. It gives the board's shade and each spool's, unless it's all black thread on a white board, and each used spool's tail, unless that's 0. |
 
 A stretch covers one cell in each column whose middle it crosses, or in each row if it's taller than it's wide. A slanting stretch lays more thread in each cell, so its darkness is multiplied by its exact length over its longer side, to the nearest whole number.
 
@@ -48,6 +48,20 @@ Spools that are next to each other in your list and have the same shade make one
     (shade so far × (255 − cover) + thread's shade × cover) ÷ 255
 
 A spool that stops with `:nothing_helps` has no helpful stretch from its last peg, so a few lines on a bare board may be left half drawn. Add more spools to finish them, since each starts afresh at the best stretch that's left.
+
+## Leaving tails
+You need some loose thread to hold while you tie a knot. Give each spool a `tail`, in the same unit as its length, and a longer one if the thread is thick.
+
+```stet
+spool = Spool { length: 100_000, darkness: 25, tail: 150 }  // 15 cm at each end, in millimeters.
+```
+
+A used spool's `length` then has two tails in it, one for tying on and one for tying off, and an unused spool's is still 0. The sheet reminds you at both knots:
+
+    Tie on at peg 0, leaving a tail of 150, and then wind to:
+    Tie off there, leaving a tail of 150: no further stretch would improve the picture.
+
+Tuck the tails behind the board. They cover no cell, take no room on a peg, and make no stretch more or less helpful. But they do come off the spool, so give its whole length, with nothing set aside. A spool that's nearly used up stops sooner with tails than without, and one that's too short for its tails and any helpful stretch goes unused.
 
 ## Choosing shades and their order
 - **Cover the picture's range.** No cell comes out lighter than the lightest of your board and threads, or darker than the darkest. Gray thread never makes black, however much of it you wind.
@@ -72,15 +86,15 @@ With only black thread, if a spool stops early with `:nothing_helps`, darken the
 This winds a portrait of 400 × 400 cells on 240 pegs, and saves picture.pgm, preview.pgm and winding.txt. Then it winds a bright portrait in black and then white, and saves bright_picture.pgm and bright_preview.pgm. It takes about 10 seconds on four cores, depending on the machine. The plan is the same on any number of cores. slow/large.stet winds 1000 × 1000 cells on 500 pegs in one to two minutes, and slow/large_layers.stet does so in black and white, with two rounds, in about a minute.
 
 ## What's proved
-These hold for every call of `wind`, whatever the size of the job and whatever its shades. A stretch or a move is always judged by the whole preview, with all its layers.
+These hold for every call of `wind`, whatever the size of the job and whatever its shades and tails. A stretch or a move is always judged by the whole preview, with all its layers. It fits if its pegs have room and the spool has enough thread, counting the tails.
 - Each spool's sequence is one unbroken thread, which goes from one of your pegs to a different one at every step.
-- The length given is that sequence's stretches, each rounded up, plus its turns. It's no more than the spool has.
+- The length given is that sequence's stretches, each rounded up, plus its turns, plus exactly two of the spool's own tails. It's 0 for an unused spool, and never more than the spool has.
 - No peg takes more turns than it can hold, counting all the spools.
 - Every accepted change lowers the error. The history starts at the bare board's error, in its own shade, and ends at the preview's.
 - The preview is what exactly the stretches in the sequences make of your board, laid in layers in your list's order and rounded after each layer. Each stretch covers just the cells that the rule above gives, by the amount that it gives.
 - No cell is lighter than the lightest of the board and the threads, or darker than the darkest.
 - With black thread on a white board, each cell is 255 less the sum of its stretches' cover, and 0 at the least.
-- The plan has the board's shade and each spool's, as you gave them.
+- The plan has the board's shade, and each spool's shade and tail, as you gave them.
 - A thread only ever grows by the most helpful stretch that fits, out of those from its last peg, or from any peg if it hasn't started. Ties go to the lowest peg numbers.
 - Each spool's `stop` is true of the finished plan, so no spool stops while a stretch from its last peg would help and fit. One from another peg still might, unless the spool is unused.
 - When a visit is rerouted, it makes the most helpful move that fits. In a `:settled` plan, no single visit could be moved or dropped in a way that fits and lowers the error, however dark the thread is. A plan that ends with `:round_limit` may still have such moves, and no plan is promised to be the best possible.
@@ -94,9 +108,10 @@ The claims are at the top of `wind`, apart from the one about the most helpful m
 ## What's only tested
 - The order of the work: that spools are wound in the order given, that rerouting begins only when no stretch can be added, and that `rounds` counts the rounds. Small random jobs are compared with a slow model that tries everything.
 - That black thread on a white board gets the same plans and sheets as before there were shades. The demo's, and those of 1,500 small jobs, are compared with checksums from then.
+- That a job with no tails gets the same plan and sheet as before there were tails, by those checksums and one of 500 jobs in other shades. And that tails change nothing but the lengths, if each spool is longer by two of them.
 - That adding a stretch or moving a visit takes no longer on a very long thread. A test winds and reroutes 500,000 stretches.
 - That `Peg.ring` puts each peg at the whole position nearest to its place on the circle, and doesn't panic. Rings of up to 1,001 pegs are compared with a model that uses no floats.
-- The wording and layout of the sheet of instructions, including the shades on it.
+- The wording and layout of the sheet of instructions, including the shades and tails on it.
 - That the plan is the same on any number of cores. test/cores.sh compares 1, 2, 3 and 8, and the proofs take it that a parallel loop gives a plain loop's results.
 - That the picture looks right. The demo's thread has to take away nine tenths of the error. On the bright portrait, black and white have to leave under a third of what black alone leaves, with dark eyes and a dark mouth against light cheeks.
 
