@@ -86,20 +86,25 @@ With only black thread, if a spool stops early with `:nothing_helps`, darken the
 This winds a portrait of 400 × 400 cells on 240 pegs, and saves picture.pgm, preview.pgm and winding.txt. Then it winds a bright portrait in black and then white, and saves bright_picture.pgm and bright_preview.pgm. It takes about 10 seconds on four cores, depending on the machine. The plan is the same on any number of cores. slow/large.stet winds 1000 × 1000 cells on 500 pegs in one to two minutes, and slow/large_layers.stet does so in black and white, with two rounds, in about a minute.
 
 ## What's proved
-These hold for every call of `wind`, whatever the size of the job and whatever its shades and tails. A stretch or a move is always judged by the whole preview, with all its layers. It fits if its pegs have room and the spool has enough thread, counting the tails.
+These hold for every call of `wind`, whatever the size of the job and whatever its shades and tails. Copying the plan onto the sheet of instructions is only tested.
+
+The proofs take pegs to be points, so a stretch may pass through other pegs. They count a repeated stretch in full, though on a real board it may hide behind the first.
+
+A stretch or a move *helps* if it lowers the error of the whole preview, with all its layers. It *fits* if its pegs have room and the spool has enough thread, counting the tails.
 - Each spool's sequence is one unbroken thread, which goes from one of your pegs to a different one at every step.
 - The length given is that sequence's stretches, each rounded up, plus its turns, plus exactly two of the spool's own tails. It's 0 for an unused spool, and never more than the spool has.
 - No peg takes more turns than it can hold, counting all the spools.
 - Every accepted change lowers the error. The history starts at the bare board's error, in its own shade, and ends at the preview's.
-- The preview is what exactly the stretches in the sequences make of your board, laid in layers in your list's order and rounded after each layer. Each stretch covers just the cells that the rule above gives, by the amount that it gives.
+- The preview shows your board with every stretch in the sequences, and no others. It follows the rules under "Using it" for which cells a stretch covers, by how much, and how layers mix.
 - No cell is lighter than the lightest of the board and the threads, or darker than the darkest.
 - With black thread on a white board, each cell is 255 less the sum of its stretches' cover, and 0 at the least.
 - The plan has the board's shade, and each spool's shade and tail, as you gave them.
 - A thread only ever grows by the most helpful stretch that fits, out of those from its last peg, or from any peg if it hasn't started. Ties go to the lowest peg numbers.
-- Each spool's `stop` is true of the finished plan, so no spool stops while a stretch from its last peg would help and fit. One from another peg still might, unless the spool is unused.
-- When a visit is rerouted, it makes the most helpful move that fits. In a `:settled` plan, no single visit could be moved or dropped in a way that fits and lowers the error, however dark the thread is. A plan that ends with `:round_limit` may still have such moves, and no plan is promised to be the best possible.
+- Each spool's `stop` is true of the finished plan: no stretch helps (`:nothing_helps`), each one that helps needs a full peg (`:pegs_full`), or the spool is too short for any that helps and has room (`:out_of_thread`). For a used spool, that's only about stretches from its last peg. One from another peg might still help and fit.
+- When a visit to a peg is rerouted, it makes the most helpful move that fits.
+- In a `:settled` plan, no single visit could be moved or dropped in a way that helps and fits. A plan that ends with `:round_limit` may still have such moves, and no plan is promised to be the best possible.
 - `wind` never runs forever, and gives `:round_limit` only if `rounds` has reached `max_rounds`.
-- `wind` doesn't panic, short of running out of memory or reaching one of the two limits below.
+- `wind` doesn't panic, short of running out of memory or reaching one of its two limits, under "What's checked at run time".
 
 `Picture` accepts exactly the lists that are the right size. `Peg.ring` gives the number of pegs, the capacity and the turn length that you ask for.
 
@@ -111,7 +116,7 @@ The claims are at the top of `wind`, apart from the one about the most helpful m
 - That a job with no tails gets the same plan and sheet as before there were tails, by those checksums and one of 500 jobs in other shades. And that tails change nothing but the lengths, if each spool is longer by two of them.
 - That adding a stretch or moving a visit takes no longer on a very long thread. A test winds and reroutes 500,000 stretches.
 - That `Peg.ring` puts each peg at the whole position nearest to its place on the circle, and doesn't panic. Rings of up to 1,001 pegs are compared with a model that uses no floats.
-- The wording and layout of the sheet of instructions, including the shades and tails on it.
+- The whole sheet of instructions: its wording and layout, and that its peg numbers, lengths, shades, tails and reasons are the plan's.
 - That the plan is the same on any number of cores. test/cores.sh compares 1, 2, 3 and 8, and the proofs take it that a parallel loop gives a plain loop's results.
 - That the picture looks right. The demo's thread has to take away nine tenths of the error. On the bright portrait, black and white have to leave under a third of what black alone leaves, with dark eyes and a dark mouth against light cheeks.
 
