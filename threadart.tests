@@ -586,3 +586,87 @@ test "tails change only the lengths, if each spool is longer by two of them" {
     }
   }
 }
+
+// A black line at the top and another at the bottom, which no helpful stretch joins. Pegs 0 and 1
+// are at the ends of the top one, and 2 and 3 of the bottom one.
+fn two_lines(spools: [Spool]) -> Job {
+  Job {
+    picture: Picture(
+      Grid { columns: 3, rows: 3, cell_size: 10 },
+      [0, 0, 0, 255, 255, 255, 0, 0, 0],
+      [1, 1, 1, 9, 9, 9, 1, 1, 1],
+    ),
+    pegs: List.filled_by(4, i => Peg { x: i % 2 * 30, y: i / 2 * 20 + 5, capacity: 9 }),
+    spools,
+  }
+}
+
+// The line of the sheet that says why each spool stops.
+fn stopping_lines(planned: Plan) -> List<Text> {
+  sheet = planned.instructions()
+  sheet.lines()
+    .filter(line => line.starts_with("Tie off there") or line.contains("isn't used"))
+    .map(line => "{line}")
+}
+
+test "with a line left to wind, the sheet only says that nothing helps from the last peg" {
+  planned = two_lines([Spool { length: 1000, darkness: 255 }]).wound()
+  expect routes_of(planned) == [[0, 1]] and planned.errors == [390_150, 195_075]
+  expect stopping_lines(planned)
+    == ["Tie off there: no further stretch from this peg would improve the picture."]
+}
+
+test "with room on other pegs, the sheet only blames those that the last peg leads to" {
+  var job = two_lines([Spool { length: 1000, darkness: 100 }])
+  for peg in [0, 1] { job.pegs[peg].capacity = 1 }
+  planned = job.wound()
+  expect routes_of(planned) == [[0, 1]] and planned.errors == [390_150, 267_150]
+  expect stopping_lines(planned)
+    == ["Tie off there: every helpful stretch from this peg goes to a peg that's full."]
+}
+
+test "with a shorter stretch left elsewhere, the spool is only too short from the last peg" {
+  var job = two_lines([Spool { length: 45, darkness: 100 }])
+  job.pegs[3].x = 10
+  planned = job.wound()
+  expect routes_of(planned) == [[0, 1]] and lengths_of(planned) == [30]
+  expect planned.errors == [390_150, 267_150]
+  expect stopping_lines(planned) == [
+    "Tie off there: the spool is too short for any helpful stretch from this peg to one that has room.",
+  ]
+}
+
+test "the reason for tying off comes after the tail" {
+  planned = two_lines([Spool { length: 10_000, darkness: 255, tail: 1500 }]).wound()
+  expect routes_of(planned) == [[0, 1]] and lengths_of(planned) == [3030]
+  expect stopping_lines(planned) == [
+    "Tie off there, leaving a tail of 1,500: no further stretch from this peg would improve the picture.",
+  ]
+}
+
+test "a used spool's reason is about its last peg, and an unused one's is about them all" {
+  planned = two_lines(List.filled(3, Spool { length: 1000, darkness: 255 })).wound()
+  expect routes_of(planned) == [[0, 1], [2, 3], []] and planned.errors == [390_150, 195_075, 0]
+  expect stopping_lines(planned) == [
+    "Tie off there: no further stretch from this peg would improve the picture.",
+    "Tie off there: no further stretch from this peg would improve the picture.",
+    "Spool 3 isn't used: no further stretch would improve the picture.",
+  ]
+}
+
+test "an unused spool is too short, or has no room, wherever it might start" {
+  expect stopping_lines(two_lines([Spool { length: 29, darkness: 100 }]).wound())
+    == ["Spool 1 isn't used: the spool is too short for any helpful stretch whose pegs have room."]
+
+  var job = two_lines([Spool { length: 1000, darkness: 100 }])
+  for edit peg in job.pegs { peg.capacity = 0 }
+  expect stopping_lines(job.wound())
+    == ["Spool 1 isn't used: every stretch that would help needs a peg that's full."]
+}
+
+test "a calling program reads the same explanation of a stop, whether or not the spool is used" {
+  expect Stop.nothing_helps.explanation == "no further stretch would improve the picture"
+  expect Stop.out_of_thread.explanation
+    == "the spool is too short for any helpful stretch whose pegs have room"
+  expect Stop.pegs_full.explanation == "every stretch that would help needs a peg that's full"
+}
