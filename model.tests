@@ -193,3 +193,55 @@ pub fn Job.can_reroute(self, routes: [List<Int>]) -> Bool {
 
   false
 }
+
+data Stretch { from: Int, to: Int }
+
+// Every stretch that would lower the score in a spool's thread and layer, wherever the spool ends.
+fn Job.helpful_stretches(self, routes: [List<Int>], spool: Int) -> List<Stretch> {
+  var twinned = copy self, laid = copy routes
+  twinned.spools.insert(spool, @spools[spool])
+  laid.insert(spool, [])
+
+  score_now = @score(routes)
+  var helpful = List<Stretch>()
+  for from in 0..@pegs.size {
+    for to in 0..@pegs.size {
+      laid[spool] = [from, to]
+      if twinned.score(laid) < score_now { helpful.push(Stretch { from, to }) }
+    }
+  }
+
+  helpful
+}
+
+// Whether the sheet's reason for a spool's stopping is true, to a reader who has only its words. A
+// stretch may be between any two pegs, unless the words say otherwise.
+pub fn Job.bears_out(self, routes: [List<Int>], spool: Int, reason: Str) -> Bool {
+  route = routes[spool]
+  tail = @spools[spool].tail
+  visits = routes.flatten()
+  is_full = List.filled_by(@pegs.size, peg => visits.count(it => it == peg) >= @pegs[peg].capacity)
+  left = @spools[spool].length - length_of(@pegs, route, tail)
+  anywhere = @helpful_stretches(routes, spool)
+  from_here = anywhere.filter(it => route.last() == it.from)
+
+  match reason {
+    "no further stretch would improve the picture." => anywhere.is_empty()
+    "no further stretch from this peg would improve the picture." =>
+      not route.is_empty() and from_here.is_empty()
+    "every stretch that would help needs a peg that's full." =>
+      not anywhere.is_empty() and anywhere.all(it => is_full[it.from] or is_full[it.to])
+    "every helpful stretch from this peg goes to a peg that's full." =>
+      not from_here.is_empty() and from_here.all(it => is_full[it.to])
+    "the spool is too short for any helpful stretch whose pegs have room." => {
+      roomy = anywhere.filter(it => not is_full[it.from] and not is_full[it.to])
+      not roomy.is_empty() and roomy.all(it => length_of(@pegs, [it.from, it.to], tail) > left)
+    }
+    "the spool is too short for any helpful stretch from this peg to one that has room." => {
+      roomy = from_here.filter(it => not is_full[it.to])
+      not roomy.is_empty()
+        and roomy.all(it => length_of(@pegs, route + [it.to], tail) > @spools[spool].length)
+    }
+    else => panic("the model can't read this reason: {reason}")
+  }
+}

@@ -670,3 +670,34 @@ test "a calling program reads the same explanation of a stop, whether or not the
     == "the spool is too short for any helpful stretch whose pegs have room"
   expect Stop.pegs_full.explanation == "every stretch that would help needs a peg that's full"
 }
+
+test "each reason on the sheet is true of the finished plan, as it reads" {
+  max_rounds = each(0, 1, 100)
+  var kinds = Set<(Stop, Bool)>()
+  for seed in 0..150 {
+    for job in [random_job(seed), tailed_job(seed)] {
+      planned = job.wound(max_rounds)
+      routes = routes_of(planned)
+      lines = stopping_lines(planned)
+      expect lines.size == job.spools.size
+      for spool, line in lines {
+        reason = line.cut_text(": ").1 else panic("a reason follows a colon")
+        expect job.bears_out(routes, spool, reason)
+        kinds.add((planned.windings[spool].stop, routes[spool].is_empty()))
+      }
+
+      sheet = planned.instructions()
+      if sheet.ends_with(": a whole round found nothing to improve.\n") {
+        expect not job.can_reroute(routes)
+      } else {
+        expect sheet.ends_with(
+          ": it reached the limit on rounds, and more might improve the picture.\n"
+        )
+        expect planned.rounds == max_rounds
+      }
+    }
+  }
+
+  // Each stop came up for both a used spool and an unused one.
+  expect kinds.size == 2 * Stop.all.size
+}
