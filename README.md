@@ -59,7 +59,7 @@ spool = Spool { length: 100_000, darkness: 25, tail: 150 }  // 15 cm at each end
 A used spool's `length` then has two tails in it, one for tying on and one for tying off, and an unused spool's is still 0. The sheet reminds you at both knots:
 
     Tie on at peg 0, leaving a tail of 150, and then wind to:
-    Tie off there, leaving a tail of 150: no further stretch would improve the picture.
+    Tie off there, leaving a tail of 150: no further stretch from this peg would improve the picture.
 
 Tuck the tails behind the board. They cover no cell, take no room on a peg, and make no stretch more or less helpful. But they do come off the spool, so give its whole length, with nothing set aside. A spool that's nearly used up stops sooner with tails than without, and one that's too short for its tails and any helpful stretch goes unused.
 
@@ -112,11 +112,12 @@ The claims are at the top of `wind`, apart from the one about the most helpful m
 
 ## What's only tested
 - The order of the work: that spools are wound in the order given, that rerouting begins only when no stretch can be added, and that `rounds` counts the rounds. Small random jobs are compared with a slow model that tries everything.
-- That black thread on a white board gets the same plans and sheets as before there were shades. The demo's, and those of 1,500 small jobs, are compared with checksums from then.
-- That a job with no tails gets the same plan and sheet as before there were tails, by those checksums and one of 500 jobs in other shades. And that tails change nothing but the lengths, if each spool is longer by two of them.
+- That black thread on a white board gets the same plans and sheets as before there were shades. The demo's, and those of 1,500 small jobs, are compared with checksums from then. Only the three reasons for tying off differ, so their old words are put back first.
+- That a job with no tails gets the same plan and sheet as before there were tails, but for those three reasons, by those checksums and one of 500 jobs in other shades. And that tails change nothing but the lengths, if each spool is longer by two of them.
 - That adding a stretch or moving a visit takes no longer on a very long thread. A test winds and reroutes 500,000 stretches.
 - That `Peg.ring` puts each peg at the whole position nearest to its place on the circle, and doesn't panic. Rings of up to 1,001 pegs are compared with a model that uses no floats.
 - The whole sheet of instructions: its wording and layout, and that its peg numbers, lengths, shades, tails and reasons are the plan's.
+- That each reason on the sheet is true as it reads. On small random jobs, the slow model tries every stretch that the words speak of.
 - That the plan is the same on any number of cores. test/cores.sh compares 1, 2, 3 and 8, and the proofs take it that a parallel loop gives a plain loop's results.
 - That the picture looks right. The demo's thread has to take away nine tenths of the error. On the bright portrait, black and white have to leave under a third of what black alone leaves, with dark eyes and a dark mouth against light cheeks.
 

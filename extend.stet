@@ -6,7 +6,8 @@ import ./layout { Layout }
 
 part proofs/extend
 
-// Why a thread goes no further.
+// Why a thread goes no further. The explanation speaks of every peg, as suits an unused spool. A
+// used one's stop is only about stretches from its last peg.
 pub table Stop  | explanation: Str {
   nothing_helps | "no further stretch would improve the picture"
   out_of_thread | "the spool is too short for any helpful stretch whose pegs have room"

@@ -72,8 +72,15 @@ fn Winding.instructions(self, name: Str) -> Text {
     sheet.add("{"{first}".pad_start(6)} | {numbers.join(" ")}\n")
   }
 
-  sheet.add("Tie off there{leaving}: {@stop.explanation}.\n")
+  sheet.add("Tie off there{leaving}: {reason_for_tying_off(@stop)}.\n")
   sheet
+}
+
+// A thread only grows from its last peg, so a stretch elsewhere might still help and fit.
+table reason_for_tying_off(stop: Stop) -> Str {
+  :nothing_helps => "no further stretch from this peg would improve the picture"
+  :out_of_thread => "the spool is too short for any helpful stretch from this peg to one that has room"
+  :pegs_full     => "every helpful stretch from this peg goes to a peg that's full"
 }
 
 // What `wind` is proved to give. These are never compiled.

@@ -15,14 +15,14 @@ test "the instructions list every peg, ten to a line, and say why each spool sto
     Tie on at peg 7, and then wind to:
          1 |    1   20  300    4    5    6    7    8    9   10
         11 |   11
-    Tie off there: the spool is too short for any helpful stretch whose pegs have room.
+    Tie off there: the spool is too short for any helpful stretch from this peg to one that has room.
 
     Spool 2 isn't used: every stretch that would help needs a peg that's full.
 
     Spool 3: 1 stretch, length 8
     Tie on at peg 0, and then wind to:
          1 | 12345
-    Tie off there: no further stretch would improve the picture.
+    Tie off there: no further stretch from this peg would improve the picture.
 
     Rerouting stopped after 3 rounds: a whole round found nothing to improve.
 
@@ -42,7 +42,7 @@ test "one spool that isn't black, even an unused one, puts every shade on the sh
     Spool 1 (shade 0): 1 stretch, length 10
     Tie on at peg 0, and then wind to:
          1 |    1
-    Tie off there: the spool is too short for any helpful stretch whose pegs have room.
+    Tie off there: the spool is too short for any helpful stretch from this peg to one that has room.
 
     Spool 2 (shade 1) isn't used: no further stretch would improve the picture.
 

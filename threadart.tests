@@ -284,13 +284,31 @@ test "the same board in a finer unit gets the same pegs and preview, if there's 
   }
 }
 
+// The sheet with its reasons for tying off in the words that they had when the checksums were
+// taken. Nothing else is touched, so a checksum still catches any other change.
+fn sheet_with_old_reasons(planned: Plan) -> Text {
+  planned.instructions()
+    .replace(
+      "Tie off there: no further stretch from this peg would improve the picture.",
+      "Tie off there: no further stretch would improve the picture.",
+    )
+    .replace(
+      "Tie off there: the spool is too short for any helpful stretch from this peg to one that has room.",
+      "Tie off there: the spool is too short for any helpful stretch whose pegs have room.",
+    )
+    .replace(
+      "Tie off there: every helpful stretch from this peg goes to a peg that's full.",
+      "Tie off there: every stretch that would help needs a peg that's full.",
+    )
+}
+
 // The checksum was taken before thread and boards had shades, and mustn't change.
 test "black thread on a white board gets the plans and sheets that it always has" {
   var checksum: u32 = 0
   for seed in 0..500 {
     for job in [random_job(seed), faint_job(seed), dark_job(seed)] {
       planned = job.wound()
-      checksum = crc.crc32(checksum, "{planned.instructions()}{planned.errors}")
+      checksum = crc.crc32(checksum, "{sheet_with_old_reasons(planned)}{planned.errors}")
       checksum = crc.crc32(checksum, planned.preview)
     }
   }
@@ -441,7 +459,7 @@ test "without tails, a job in any shades gets the plan and sheet that it always 
   var checksum: u32 = 0
   for seed in 0..500 {
     planned = shaded_job(seed).wound()
-    checksum = crc.crc32(checksum, "{planned.instructions()}{planned.errors}")
+    checksum = crc.crc32(checksum, "{sheet_with_old_reasons(planned)}{planned.errors}")
     checksum = crc.crc32(checksum, planned.preview)
   }
 
@@ -456,7 +474,7 @@ test "a used spool's length has two tails in it" {
     "Spool 1: 2 stretches, length 50",
     "Tie on at peg 0, leaving a tail of 15, and then wind to:",
     "     1 |    1    0",
-    "Tie off there, leaving a tail of 15: no further stretch would improve the picture.",
+    "Tie off there, leaving a tail of 15: no further stretch from this peg would improve the picture.",
   ]
 }
 
@@ -468,7 +486,7 @@ test "a tail is 0 unless it's given" {
     "Spool 1: 2 stretches, length 20",
     "Tie on at peg 0, and then wind to:",
     "     1 |    1    0",
-    "Tie off there: no further stretch would improve the picture.",
+    "Tie off there: no further stretch from this peg would improve the picture.",
   ]
 }
 
@@ -503,12 +521,12 @@ test "each spool has its own tail" {
     Spool 1 (shade 0): 1 stretch, length 3,010
     Tie on at peg 0, leaving a tail of 1,500, and then wind to:
          1 |    1
-    Tie off there, leaving a tail of 1,500: no further stretch would improve the picture.
+    Tie off there, leaving a tail of 1,500: no further stretch from this peg would improve the picture.
 
     Spool 2 (shade 255): 1 stretch, length 10
     Tie on at peg 0, and then wind to:
          1 |    1
-    Tie off there: no further stretch would improve the picture.
+    Tie off there: no further stretch from this peg would improve the picture.
 
     Rerouting stopped after 1 round: a whole round found nothing to improve.
 

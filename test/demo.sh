@@ -11,13 +11,18 @@ cd "$work"
 [ "$(wc -c < picture.pgm)" -eq 160015 ]
 [ "$(wc -c < preview.pgm)" -eq 160015 ]
 [ "$(grep -c '^Tie off' winding.txt)" -eq 2 ]
+[ "$(grep -c '^Tie off there: .* from this peg ' winding.txt)" -eq 2 ]
 
 # The thread has to take away at least nine tenths of the bare board's error.
 tr -d ,. < printed.txt | awk '/^The error fell/ { good = $7 * 10 < $5 } END { exit !good }'
 
-# These were taken before thread and boards had shades, and mustn't change.
+# These were taken before thread and boards had shades, and mustn't change. The sheet's two reasons
+# for tying off are put back into the words that they had then.
+sed -e '/^Tie off there: /s/no further stretch from this peg would/no further stretch would/' \
+  -e '/^Tie off there: /s/from this peg to one that has room/whose pegs have room/' \
+  winding.txt > old_reasons.txt
 [ "$(cksum < preview.pgm)" = "46795360 160015" ]
-[ "$(cksum < winding.txt)" = "278355176 21869" ]
+[ "$(cksum < old_reasons.txt)" = "278355176 21869" ]
 
 # On the bright portrait, white on top has to leave less than a third of the error of black alone.
 [ "$(wc -c < bright_picture.pgm)" -eq 160015 ]
