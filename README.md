@@ -9,20 +9,22 @@ Add it to your program with `stet add PATH art/threadart`, where PATH is this fo
 import art/threadart { Grid, Peg, Picture, Spool }
 
 fn main() {
-  // A board 400 mm across, and a picture that gets darker toward the bottom.
-  grid = Grid { columns: 100, rows: 100, cell_size: 4 }
+  // A board 40 cm across, in tenths of a millimeter, and a picture that's darker toward the bottom.
+  grid = Grid { columns: 100, rows: 100, cell_size: 40 }
   shades = List.filled_by(100 * 100, cell => u8(230 - cell / 100 * 2))
   importance = List.filled(100 * 100, u8(1))
 
-  pegs = Peg.ring(90, diameter: 400, capacity: 30, turn_length: 3)
-  spools = [Spool { length: 100_000, darkness: 25 }]
+  pegs = Peg.ring(90, diameter: 4000, capacity: 30, turn_length: 30)
+  spools = [Spool { length: 1_000_000, darkness: 25 }]
 
   plan = threadart.wind(Picture(grid, shades, importance), pegs, spools)
   Console.print(plan.instructions())
 }
 ```
 
-Positions and lengths are whole numbers in any one unit, measured right and down from the picture's top left corner. Positions and cell sizes can be up to a billion, so choose a fine unit if you need one.
+Positions and lengths are whole numbers in any one unit, measured right and down from the picture's top left corner. Positions and cell sizes can be up to a billion.
+
+**Choose a unit that makes `cell_size` 15 or more,** since `Peg.ring` rounds its pegs to whole positions, and in a coarse unit your evenly spaced real pegs send the thread across other cells than the plan's. On a portrait of 400 × 400 cells and 240 pegs, the real ring's error is about 9% above the plan's with the default `cell_size` of 1, 3% above with 4, and under 1% above with 15.
 
 | You give | |
 |-|-|
@@ -53,13 +55,13 @@ A spool that stops with `:nothing_helps` has no helpful stretch from its last pe
 You need some loose thread to hold while you tie a knot. Give each spool a `tail`, in the same unit as its length, and a longer one if the thread is thick.
 
 ```stet
-spool = Spool { length: 100_000, darkness: 25, tail: 150 }  // 15 cm at each end, in millimeters.
+spool = Spool { length: 1_000_000, darkness: 25, tail: 1500 }  // 15 cm at each end.
 ```
 
 A used spool's `length` then has two tails in it, one for tying on and one for tying off, and an unused spool's is still 0. The sheet reminds you at both knots:
 
-    Tie on at peg 0, leaving a tail of 150, and then wind to:
-    Tie off there, leaving a tail of 150: no further stretch from this peg would improve the picture.
+    Tie on at peg 0, leaving a tail of 1,500, and then wind to:
+    Tie off there, leaving a tail of 1,500: no further stretch from this peg would improve the picture.
 
 Tuck the tails behind the board. They cover no cell, take no room on a peg, and make no stretch more or less helpful. But they do come off the spool, so give its whole length, with nothing set aside. A spool that's nearly used up stops sooner with tails than without, and one that's too short for its tails and any helpful stretch goes unused.
 
@@ -71,8 +73,8 @@ Tuck the tails behind the board. They cover no cell, take no room on a peg, and 
 - **Wind all of one spool before you start the next,** in the order on the sheet. Another order gives another picture.
 
 ```stet
-black = Spool { length: 100_000, darkness: 25 }
-white = Spool { length: 100_000, darkness: 25, shade: 255 }
+black = Spool { length: 1_000_000, darkness: 25 }
+white = Spool { length: 1_000_000, darkness: 25, shade: 255 }
 
 bright = threadart.wind(picture, pegs, [black, white])
 dark = threadart.wind(picture, pegs, [white, black], board_shade: 0)
