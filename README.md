@@ -51,6 +51,8 @@ Spools that are next to each other in your list and have the same shade make one
 
 A spool that stops with `:nothing_helps` has no helpful stretch from its last peg, so a few lines on a bare board may be left half drawn. Add more spools to finish them, since each starts afresh at the best stretch that's left.
 
+**Each unused spool adds time,** so add only a few at once: ten lines on 400 × 400 cells and 260 pegs take 0.4 seconds with 10 spools, and 7 seconds with 100, for the same picture. You've listed enough of a thread when its last spool goes unused with `:nothing_helps`, since another like it would have nothing to add.
+
 ## Leaving tails
 You need some loose thread to hold while you tie a knot. Give each spool a `tail`, in the same unit as its length, and a longer one if the thread is thick.
 

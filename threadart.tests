@@ -719,3 +719,13 @@ test "each reason on the sheet is true of the finished plan, as it reads" {
   // Each stop came up for both a used spool and an unused one.
   expect kinds.size == 2 * Stop.all.size
 }
+
+test "once the last spool goes unused because nothing helps, more like it add nothing" {
+  spool = Spool { length: 1000, darkness: 255 }
+  enough = two_lines(List.filled(3, spool)).wound()
+  expect enough.windings.last() == Winding { pegs: [], length: 0, stop: :nothing_helps }
+
+  spare = two_lines(List.filled(30, spool)).wound()
+  expect spare.windings[..3] == enough.windings and spare.preview == enough.preview
+  expect spare.windings[3..].all(winding => winding.pegs.is_empty())
+}
