@@ -69,6 +69,7 @@ Tuck the tails behind the board. They cover no cell, take no room on a peg, and 
 
 ## Choosing shades and their order
 - **Cover the picture's range.** No cell comes out lighter than the lightest of your board and threads, or darker than the darkest. Gray thread never makes black, however much of it you wind.
+- **Very faint thread goes unused,** however many spools you list: a stretch that's too faint to change any cell by a whole shade doesn't count as helping, which begins where `darkness` × the difference between the thread's shade and the cell's is under about 128, or about 90 for a diagonal stretch. Use thread that's thicker or further from the board's shade, or divide the same board into more and smaller cells, which raises the thread's `darkness`.
 - **Start with the thread that's furthest from the board:** black on a white board, or white on a black one. Thread of the board's own shade changes nothing as the bottom layer, so listed first it goes unused.
 - **Put the board's shade on top, to clear what the first thread spoils.** Black thread has to cross the light parts to reach the dark ones, so by itself it suits pictures with plenty of middle gray. For a bright portrait, list black and then white. The white clears the cheeks, and the black then goes on again beneath it to draw the eyes and mouth. Allow for more thread: the demo's bright portrait takes about 640 m of black alone, or 1,500 m of each.
 - **Keep spools of one shade together,** with the highest `darkness` first, so that they make one layer. More layers aren't always better, and each one adds time, and four bytes a cell. With 40 layers, a job of the demo's size took 35 to 50 seconds with no rerouting.

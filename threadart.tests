@@ -729,3 +729,44 @@ test "once the last spool goes unused because nothing helps, more like it add no
   expect spare.windings[..3] == enough.windings and spare.preview == enough.preview
   expect spare.windings[3..].all(winding => winding.pegs.is_empty())
 }
+
+// The thread is 25 shades from the board, so a darkness of 5 makes 125, and 6 makes 150.
+test "a stretch that's too faint to change a cell by a whole shade doesn't help" {
+  lines = two_lines([])
+  faint = Job {
+    picture: Picture(lines.picture.grid, List.filled(9, 230), lines.picture.importance),
+    pegs: copy lines.pegs[..2],
+    spools: [Spool { length: 30, darkness: 5, shade: 230 }],
+  }
+
+  unused = faint.wound()
+  expect routes_of(unused) == [[]] and unused.errors == [20_625]
+  expect stopping_lines(unused)
+    == ["Spool 1 (shade 230) isn't used: no further stretch would improve the picture."]
+
+  planned = Job { ..faint, spools: [Spool { ..faint.spools[0], darkness: 6 }] }.wound()
+  expect routes_of(planned) == [[0, 1]] and planned.errors == [20_625, 20_478]
+  expect planned.preview == [254, 254, 254, 255, 255, 255, 255, 255, 255]
+}
+
+// The board is white, and the thread and the picture are `difference` shades darker.
+test "thread begins to count at a darkness times difference of 128, or about 90 on a diagonal" {
+  cases: List<(Coordinate, u8, u8, Bool)> = [
+    (0, 1, 127, false),
+    (0, 1, 128, true),
+    (0, 127, 1, false),
+    (0, 128, 1, true),
+    (10, 90, 1, false),
+    (10, 91, 1, true),
+  ]
+
+  for (end_y, darkness, difference, is_used) in cases {
+    shade = 255 - difference
+    job = Job {
+      ..one_cell(shade, [(99, darkness, shade)]),
+      pegs: [Peg { x: 0, y: 0, capacity: 1 }, Peg { x: 10, y: end_y, capacity: 1 }],
+    }
+
+    expect lengths_of(job.wound()).any(length => length > 0) == is_used
+  }
+}
