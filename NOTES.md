@@ -31,6 +31,6 @@ None.
 - A spool is `:out_of_thread` if more thread alone would let it go on, and `:pegs_full` if every helpful stretch needs a full peg, however much thread is left.
 - Rerouting moves one visit to another peg or drops it, and may leave a spool unused. It takes the most helpful move that fits, and never adds a visit in the middle.
 - A stretch that ends exactly on the middle of a column or row covers it at its left or top end, and not at the other. One that crosses on the border of two cells covers the lower or the right one.
-- Pegs are points: a stretch may pass over other pegs, and two pegs may stand in the same place.
+- Pegs are points: a stretch may pass over other pegs, even along a square frame's side, and two pegs may stand in the same place.
 - An empty picture, or too few pegs or spools, gives a plan with nothing to wind, and isn't an error.
 - When `Spool`, `Winding` or `Plan` gains a field, a program that only makes them or reads from them needs no edit. One whose pattern lists every field may.
