@@ -117,8 +117,8 @@ The claims are at the top of `wind`, apart from the one about the most helpful m
 
 ## What's only tested
 - The order of the work: that spools are wound in the order given, that rerouting begins only when no stretch can be added, and that `rounds` counts the rounds. Small random jobs are compared with a slow model that tries everything.
-- That black thread on a white board gets the same plans and sheets as before there were shades. The demo's, and those of 1,500 small jobs, are compared with checksums from then. Only the three reasons for tying off differ, so their old words are put back first.
-- That a job with no tails gets the same plan and sheet as before there were tails, but for those three reasons, by those checksums and one of 500 jobs in other shades. And that tails change nothing but the lengths, if each spool is longer by two of them.
+- That plans and sheets don't change by accident. The demo's first portrait and 2,500 small jobs are compared with checksums.
+- That tails change nothing but the lengths, if each spool is longer by two of them.
 - That adding a stretch or moving a visit takes no longer on a very long thread. A test winds and reroutes 500,000 stretches.
 - That `Peg.ring` puts each peg at the whole position nearest to its place on the circle, and doesn't panic. Rings of up to 1,001 pegs are compared with a model that uses no floats.
 - The whole sheet of instructions: its wording and layout, and that its peg numbers, lengths, shades, tails and reasons are the plan's.

@@ -284,38 +284,6 @@ test "the same board in a finer unit gets the same pegs and preview, if there's 
   }
 }
 
-// The sheet with its reasons for tying off in the words that they had when the checksums were
-// taken. Nothing else is touched, so a checksum still catches any other change.
-fn sheet_with_old_reasons(planned: Plan) -> Text {
-  planned.instructions()
-    .replace(
-      "Tie off there: no further stretch from this peg would improve the picture.",
-      "Tie off there: no further stretch would improve the picture.",
-    )
-    .replace(
-      "Tie off there: the spool is too short for any helpful stretch from this peg to one that has room.",
-      "Tie off there: the spool is too short for any helpful stretch whose pegs have room.",
-    )
-    .replace(
-      "Tie off there: every helpful stretch from this peg goes to a peg that's full.",
-      "Tie off there: every stretch that would help needs a peg that's full.",
-    )
-}
-
-// The checksum was taken before thread and boards had shades, and mustn't change.
-test "black thread on a white board gets the plans and sheets that it always has" {
-  var checksum: u32 = 0
-  for seed in 0..500 {
-    for job in [random_job(seed), faint_job(seed), dark_job(seed)] {
-      planned = job.wound()
-      checksum = crc.crc32(checksum, "{sheet_with_old_reasons(planned)}{planned.errors}")
-      checksum = crc.crc32(checksum, planned.preview)
-    }
-  }
-
-  expect checksum == 1_143_301_606
-}
-
 // One cell between two pegs, so a spool of length 10 has one stretch in it. Each spool is given as
 // its length, darkness and shade.
 fn one_cell(wanted: u8, spools: [(Count, u8, u8)], board_shade: u8 = 255) -> Job {
@@ -452,18 +420,6 @@ test "white on black gives the negative of what black on white gives the negativ
     expect routes_of(planned) == routes_of(negative_plan) and planned.errors == negative_plan.errors
     expect planned.preview == negative_plan.preview.map(shade => 255 - shade)
   }
-}
-
-// The checksum was taken before spools had tails, and mustn't change.
-test "without tails, a job in any shades gets the plan and sheet that it always has" {
-  var checksum: u32 = 0
-  for seed in 0..500 {
-    planned = shaded_job(seed).wound()
-    checksum = crc.crc32(checksum, "{sheet_with_old_reasons(planned)}{planned.errors}")
-    checksum = crc.crc32(checksum, planned.preview)
-  }
-
-  expect checksum == 2_165_802_000
 }
 
 test "a used spool's length has two tails in it" {
@@ -769,4 +725,37 @@ test "thread begins to count at a darkness times difference of 128, or about 90 
 
     expect lengths_of(job.wound()).any(length => length > 0) == is_used
   }
+}
+
+type Kind = black | faint | dark | shaded | tailed
+
+fn drawn_job(kind: Kind, seed: Int) -> Job {
+  match kind {
+    :black => random_job(seed)
+    :faint => faint_job(seed)
+    :dark => dark_job(seed)
+    :shaded => shaded_job(seed)
+    :tailed => tailed_job(seed)
+  }
+}
+
+// Change one of these only when plans or sheets are meant to change.
+table pinned_checksum(kind: Kind) -> u32 {
+  :black  => 599_007_247
+  :faint  => 615_564_510
+  :dark   => 3_680_801_781
+  :shaded => 2_368_037_977
+  :tailed => 1_262_820_994
+}
+
+test "the sheets, errors and previews of 500 jobs of each kind match their checksums" {
+  kind = each(Kind.all)
+  var checksum: u32 = 0
+  for seed in 0..500 {
+    planned = drawn_job(kind, seed).wound()
+    checksum = crc.crc32(checksum, "{planned.instructions()}{planned.errors}")
+    checksum = crc.crc32(checksum, planned.preview)
+  }
+
+  expect checksum == pinned_checksum(kind)
 }

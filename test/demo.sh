@@ -16,13 +16,9 @@ cd "$work"
 # The thread has to take away at least nine tenths of the bare board's error.
 tr -d ,. < printed.txt | awk '/^The error fell/ { good = $7 * 10 < $5 } END { exit !good }'
 
-# These were taken before thread and boards had shades, and mustn't change. The sheet's two reasons
-# for tying off are put back into the words that they had then.
-sed -e '/^Tie off there: /s/no further stretch from this peg would/no further stretch would/' \
-  -e '/^Tie off there: /s/from this peg to one that has room/whose pegs have room/' \
-  winding.txt > old_reasons.txt
+# Change these checksums only when the plan or the sheet is meant to change.
 [ "$(cksum < preview.pgm)" = "46795360 160015" ]
-[ "$(cksum < old_reasons.txt)" = "278355176 21869" ]
+[ "$(cksum < winding.txt)" = "1075613780 21897" ]
 
 # On the bright portrait, white on top has to leave less than a third of the error of black alone.
 [ "$(wc -c < bright_picture.pgm)" -eq 160015 ]
