@@ -1,9 +1,7 @@
 import random
+import ./jobs { peg_at }
 import ./model
-import ./pegs { Coordinate }
 import ./picture { CellSize }
-
-fn peg_at(x: Coordinate, y: Coordinate) -> Peg { Peg { x, y, capacity: 1 } }
 
 const three_by_three = Grid { columns: 3, rows: 3, cell_size: 10 }
 

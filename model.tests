@@ -3,7 +3,7 @@
 
 import ./board { Spool }
 import ./extend { Stop }
-import ./pegs { Peg }
+import ./pegs { Distance, Peg }
 import ./picture { Grid, Picture }
 
 // The least whole number that's no shorter than the stretch, found by halving.
@@ -97,6 +97,10 @@ pub fn length_of(pegs: [Peg], route: [Int], tail: Int) -> Int {
 
 // All that a user provides. Its methods judge a list of routes, which has one for each spool.
 pub data Job { picture: Picture, pegs: List<Peg>, spools: List<Spool>, board_shade: u8 = 255 }
+
+pub fn Job.with_tails(self, tails: [Distance]) -> Job {
+  Job { ..self, spools: List.filled_by(@spools.size, i => Spool { ..@spools[i], tail: tails[i] }) }
+}
 
 pub fn Job.preview(self, routes: [List<Int>]) -> List<u8> {
   windings = List.filled_by(routes.size, i => {

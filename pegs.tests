@@ -1,4 +1,4 @@
-fn peg_at(x: Coordinate, y: Coordinate) -> Peg { Peg { x, y, capacity: 1 } }
+import ./jobs { peg_at }
 
 test "a ring starts at the top and runs clockwise" {
   expect Peg.ring(4, 100, 7).map(peg => (peg.x, peg.y)) == [(50, 0), (100, 50), (50, 100), (0, 50)]

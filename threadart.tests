@@ -1,71 +1,16 @@
 import crc
 import random
+import ./jobs {
+  Kind, black_job, check_plan, dark_job, drawn_job, faint_job, lengths_of, one_cell, routes_of,
+  rows, shaded_job, tailed_job, two_lines, wound,
+}
 import ./model { Job }
-
-// A small job in which pegs fill up, spools run out, cells turn black and some pegs are off the
-// grid.
-fn random_job(seed: Int) -> Job {
-  var rng = random.new(seed)
-  grid = Grid { columns: 2 + rng.below(4), rows: 2 + rng.below(4), cell_size: 1 + rng.below(5) }
-  cells = grid.columns * grid.rows
-  Job {
-    picture: Picture(
-      grid,
-      List.filled_by(cells, _ => u8(rng.below(4) * rng.below(86))),
-      List.filled_by(cells, _ => u8(rng.below(4))),
-    ),
-    pegs: List.filled_by(2 + rng.below(6), _ => Peg {
-      x: rng.below(grid.columns * grid.cell_size + 5) - 2,
-      y: rng.below(grid.rows * grid.cell_size + 5) - 2,
-      capacity: rng.below(7),
-      turn_length: rng.below(3),
-    }),
-    spools: List.filled_by(1 + rng.below(3), _ => {
-      Spool { length: rng.below(40 * grid.cell_size), darkness: u8(rng.below(256)) }
-    }),
-  }
-}
-
-fn Job.wound(self, max_rounds: Count = 100) -> Plan {
-  wind(@picture, @pegs, @spools, max_rounds, @board_shade)
-}
-
-fn Job.with_tails(self, tails: [Distance]) -> Job {
-  Job { ..self, spools: List.filled_by(@spools.size, i => Spool { ..@spools[i], tail: tails[i] }) }
-}
-
-fn lengths_of(planned: Plan) -> List<Int> { planned.windings.map(winding => winding.length) }
-
-fn routes_of(planned: Plan) -> List<List<Int>> { planned.windings.map(winding => winding.pegs) }
-
-// Holds a plan to the rules in NOTES.md, going only by its peg sequences.
-fn check_plan(job: Job, planned: Plan) {
-  routes = routes_of(planned)
-  expect routes.size == job.spools.size and job.pegs_hold(routes) and job.spools_last(routes)
-  expect planned.preview == job.preview(routes)
-  given = job.spools.map(spool => spool.shade) + [job.board_shade]
-  for shade in planned.preview {
-    expect given.any(each => each <= shade) and given.any(each => each >= shade)
-  }
-
-  expect planned.error == job.score(routes)
-  expect planned.errors.first() == job.score([]) and planned.errors.last() == planned.error
-  for i in 1..planned.errors.size { expect planned.errors[i] < planned.errors[i - 1] }
-
-  for spool, winding in planned.windings {
-    expect winding.pegs.size != 1
-    for i in 1..winding.pegs.size { expect winding.pegs[i] != winding.pegs[i - 1] }
-    expect winding.length == model.length_of(job.pegs, winding.pegs, job.spools[spool].tail)
-    expect winding.tail == job.spools[spool].tail
-    expect job.stop(routes, spool) == winding.stop
-  }
-}
 
 test "each stretch is the one that trying them all would choose" {
   var stops = Set<Stop>()
   for seed in 0..150 {
-    job = random_job(seed)
-    planned = job.wound(max_rounds: 0)
+    job = black_job(seed)
+    planned = wound(job, max_rounds: 0)
     expect routes_of(planned) == job.greedy_routes()
     check_plan(job, planned)
     for winding in planned.windings { stops.add(winding.stop) }
@@ -84,70 +29,57 @@ test "so is each stretch of a longer job, in which a spool runs out and the pegs
     spools: [Spool { length: 3000, darkness: 90 }, Spool { length: 99_999, darkness: 40 }],
   }
 
-  greedy = job.wound(max_rounds: 0)
+  greedy = wound(job, max_rounds: 0)
   expect routes_of(greedy) == job.greedy_routes()
   expect greedy.windings[1].stop == :pegs_full and greedy.windings[0].length > 2800
   check_plan(job, greedy)
 
   // A visit can only move to a peg that has room.
   roomy = Job { ..job, pegs: job.pegs.map(peg => Peg { ..peg, capacity: 6 }) }
-  planned = roomy.wound()
+  planned = wound(roomy)
   check_plan(roomy, planned)
-  expect planned.error < roomy.wound(max_rounds: 0).error
+  expect planned.error < wound(roomy, max_rounds: 0).error
   expect not roomy.can_reroute(routes_of(planned))
 }
 
-// Three rows of three cells, with a peg at each end of each row: 0 and 1 at the top, and so on.
-fn rows(take shades: List<u8>, take importance: List<u8>, capacity: Count, spool: Spool) -> Job {
-  grid = Grid { columns: 3, rows: 3, cell_size: 10 }
-  Job {
-    picture: Picture(
-      grid,
-      shades.flat_map(shade => [shade; 3]),
-      importance.flat_map(weight => [weight; 3]),
-    ),
-    pegs: List.filled_by(6, i => Peg { x: i % 2 * 30, y: i / 2 * 10 + 5, capacity }),
-    spools: [spool],
-  }
-}
-
 test "a line is found wherever it is, and wound until it's dark enough" {
-  planned = rows([255, 255, 105], [1, 1, 1], 9, Spool { length: 999, darkness: 50 }).wound()
+  planned = wound(rows([255, 255, 105], [1, 1, 1], [Spool { length: 999, darkness: 50 }]))
   expect planned.windings == [Winding { pegs: [4, 5, 4, 5], length: 90, stop: :nothing_helps }]
   expect planned.errors == [3 * 150 * 150, 3 * 100 * 100, 3 * 50 * 50, 0]
 }
 
 test "importance decides where a short spool goes" {
-  planned = rows([0, 255, 100], [1, 1, 9], 9, Spool { length: 59, darkness: 50 }).wound()
+  planned = wound(rows([0, 255, 100], [1, 1, 9], [Spool { length: 59, darkness: 50 }]))
   expect planned.windings == [Winding { pegs: [4, 5], length: 30, stop: :out_of_thread }]
 }
 
 test "a thread stops when the pegs that it needs are full" {
-  planned = rows([0, 255, 255], [1, 99, 99], 2, Spool { length: 999, darkness: 50 }).wound()
+  planned =
+    wound(rows([0, 255, 255], [1, 99, 99], [Spool { length: 999, darkness: 50 }], capacity: 2))
   expect planned.windings == [Winding { pegs: [0, 1, 0, 1], length: 90, stop: :pegs_full }]
 }
 
 test "a spool with nothing to do is left unused, with the reason" {
   spool = Spool { length: 999, darkness: 50 }
-  black = rows([0, 0, 0], [1, 1, 1], 9, spool)
+  black = rows([0, 0, 0], [1, 1, 1], [spool])
   for (job, stop) in [
-    (rows([255, 255, 255], [1, 1, 1], 9, spool), Stop.nothing_helps),
-    (rows([0, 0, 0], [0, 0, 0], 9, spool), Stop.nothing_helps),
-    (rows([0, 0, 0], [1, 1, 1], 0, spool), Stop.pegs_full),
+    (rows([255, 255, 255], [1, 1, 1], [spool]), Stop.nothing_helps),
+    (rows([0, 0, 0], [0, 0, 0], [spool]), Stop.nothing_helps),
+    (rows([0, 0, 0], [1, 1, 1], [spool], capacity: 0), Stop.pegs_full),
     (Job { ..black, spools: [Spool { ..spool, length: 0 }] }, Stop.out_of_thread),
     (Job { ..black, spools: [Spool { ..spool, darkness: 0 }] }, Stop.nothing_helps),
     (Job { ..black, pegs: [] }, Stop.nothing_helps),
     (Job { ..black, pegs: [black.pegs[0], black.pegs[0]] }, Stop.nothing_helps),
     (Job { ..black, picture: Picture(Grid { columns: 0, rows: 7 }, [], []) }, Stop.nothing_helps),
   ] {
-    expect job.wound().windings == [Winding { pegs: [], length: 0, stop }]
-    check_plan(job, job.wound())
+    expect wound(job).windings == [Winding { pegs: [], length: 0, stop }]
+    check_plan(job, wound(job))
   }
 }
 
 test "with no spools, the plan is the bare board" {
-  job = Job { ..random_job(0), spools: [] }
-  check_plan(job, job.wound())
+  job = Job { ..black_job(0), spools: [] }
+  check_plan(job, wound(job))
 }
 
 test "any pegs, spools and board give a plan that keeps the rules" (
@@ -166,27 +98,27 @@ test "any pegs, spools and board give a plan that keeps the rules" (
     board_shade,
   }
 
-  check_plan(job, job.wound())
+  check_plan(job, wound(job))
 
   // A drawn tail often takes the whole spool.
   untailed = job.with_tails([0, 0])
-  check_plan(untailed, untailed.wound())
+  check_plan(untailed, wound(untailed))
 
   black = untailed.spools.map(spool => Spool { ..spool, shade: 0 })
   black_on_white = Job { ..job, spools: black, board_shade: 255 }
-  check_plan(black_on_white, black_on_white.wound())
+  check_plan(black_on_white, wound(black_on_white))
 }
 
 test "rerouting carries on from the greedy plan, and keeps the rules after every round" {
   var improved = 0
   for seed in 0..600 {
-    job = random_job(seed)
-    greedy = job.wound(max_rounds: 0)
+    job = black_job(seed)
+    greedy = wound(job, max_rounds: 0)
     expect greedy.rounds == 0 and greedy.ending == :round_limit
 
     var previous = greedy
     while previous.ending == :round_limit {
-      planned = job.wound(max_rounds: previous.rounds + 1)
+      planned = wound(job, max_rounds: previous.rounds + 1)
       check_plan(job, planned)
       expect planned.rounds == previous.rounds + 1
       expect planned.errors[..previous.errors.size] == previous.errors
@@ -194,35 +126,11 @@ test "rerouting carries on from the greedy plan, and keeps the rules after every
       previous = planned
     }
 
-    expect job.wound(max_rounds: Int.max_value()) == previous
+    expect wound(job, max_rounds: Int.max_value()) == previous
     improved += Int(previous.error < greedy.error)
   }
 
   expect improved >= 30
-}
-
-// There's room for 42 turns at most, and a stretch lays at most 4 on a cell, so none turns black.
-fn faint_job(seed: Int) -> Job {
-  drawn = random_job(seed)
-  shades = drawn.picture.shades.map(shade => 255 - shade % 12)
-  Job {
-    picture: Picture(drawn.picture.grid, shades, drawn.picture.importance),
-    pegs: drawn.pegs,
-    spools: drawn.spools.map(spool => Spool { ..spool, darkness: 1 + spool.darkness % 3 }),
-  }
-}
-
-// Two stretches turn any cell black, and neither thread nor room is short.
-fn dark_job(seed: Int) -> Job {
-  var rng = random.new(seed)
-  side = 3 + rng.below(4)
-  shades = List.filled_by(side * side, _ => u8(rng.below(256)))
-  importance = List.filled_by(side * side, _ => u8(rng.below(4)))
-  Job {
-    picture: Picture(Grid { columns: side, rows: side, cell_size: 10 }, shades, importance),
-    pegs: Peg.ring(7 + rng.below(5), diameter: side * 10, capacity: 9),
-    spools: [Spool { length: 999, darkness: u8(192 + rng.below(64)) }],
-  }
 }
 
 test "a settled plan has no visit that could be moved or dropped, in faint or dark thread" {
@@ -230,9 +138,9 @@ test "a settled plan has no visit that could be moved or dropped, in faint or da
   var improvable = 0
   for seed in 0..800 {
     job = if is_faint { faint_job(seed) } else { dark_job(seed) }
-    planned = job.wound()
+    planned = wound(job)
     expect planned.ending == :settled and not job.can_reroute(routes_of(planned))
-    improvable += Int(job.can_reroute(routes_of(job.wound(max_rounds: 0))))
+    improvable += Int(job.can_reroute(routes_of(wound(job, max_rounds: 0))))
   }
 
   expect improvable >= 30
@@ -250,7 +158,7 @@ test "a move is found though its two stretches blacken the same cell" {
     spools: [Spool { length: 377, darkness: 224 }],
   }
 
-  planned = job.wound()
+  planned = wound(job)
   check_plan(job, planned)
   expect planned.error <= 106_894
   expect planned.ending == :settled and not job.can_reroute(routes_of(planned))
@@ -264,13 +172,13 @@ test "a short diagonal stretch is no darker than its slant makes it" {
     spools: [Spool { length: 99, darkness: 100 }],
   }
 
-  expect job.wound().preview == [114, 255, 255, 255, 114, 255, 255, 255, 114]
+  expect wound(job).preview == [114, 255, 255, 255, 114, 255, 255, 255, 114]
 }
 
 test "the same board in a finer unit gets the same pegs and preview, if there's thread enough" {
   scale = each(2, 1000)
   for seed in 0..100 {
-    drawn = random_job(seed)
+    drawn = black_job(seed)
     job = Job { ..drawn, spools: drawn.spools.map(spool => Spool { ..spool, length: 1 << 40 }) }
     grid = Grid { ..job.picture.grid, cell_size: job.picture.grid.cell_size * scale }
     finer = Job {
@@ -279,24 +187,13 @@ test "the same board in a finer unit gets the same pegs and preview, if there's 
       spools: job.spools,
     }
 
-    (planned, finer_plan) = (job.wound(), finer.wound())
+    (planned, finer_plan) = (wound(job), wound(finer))
     expect routes_of(planned) == routes_of(finer_plan) and planned.preview == finer_plan.preview
   }
 }
 
-// One cell between two pegs, so a spool of length 10 has one stretch in it. Each spool is given as
-// its length, darkness and shade.
-fn one_cell(wanted: u8, spools: [(Count, u8, u8)], board_shade: u8 = 255) -> Job {
-  Job {
-    picture: Picture(Grid { columns: 1, rows: 1, cell_size: 10 }, [wanted], [1]),
-    pegs: [Peg { x: 0, y: 5, capacity: 10 }, Peg { x: 10, y: 5, capacity: 10 }],
-    spools: spools.map(((length, darkness, shade)) => Spool { length, darkness, shade }),
-    board_shade,
-  }
-}
-
 test "white thread lightens a black board" {
-  planned = one_cell(200, [(1000, 100, 255)], board_shade: 0).wound()
+  planned = wound(one_cell(200, [(1000, 100, 255)], board_shade: 0))
   expect routes_of(planned) == [[0, 1, 0]] and planned.windings[0].length == 20
   expect planned.preview == [200] and planned.errors == [40_000, 10_000, 0]
   expect planned.instructions().lines().first_items(3) == [
@@ -307,78 +204,64 @@ test "white thread lightens a black board" {
 }
 
 test "gray thread never makes black" {
-  planned = one_cell(0, [(1000, 100, 128)]).wound()
+  planned = wound(one_cell(0, [(1000, 100, 128)]))
   expect routes_of(planned) == [[0, 1, 0, 1]] and planned.windings[0].stop == :nothing_helps
   expect planned.preview == [128] and planned.errors == [65_025, 42_025, 24_025, 16_384]
 }
 
 test "two black spools make one layer, unless a white one is listed between them" {
-  together = one_cell(0, [(10, 100, 0), (10, 100, 0)]).wound()
+  together = wound(one_cell(0, [(10, 100, 0), (10, 100, 0)]))
   expect routes_of(together) == [[0, 1], [0, 1]] and together.preview == [55]
 
-  parted = one_cell(0, [(10, 100, 0), (10, 100, 255), (10, 100, 0)]).wound()
+  parted = wound(one_cell(0, [(10, 100, 0), (10, 100, 255), (10, 100, 0)]))
   expect routes_of(parted) == [[0, 1], [], [0, 1]]
   expect parted.preview == [94] and parted.errors == [65_025, 24_025, 8836]
 }
 
 test "the order of the spools matters" {
-  white_on_top = one_cell(100, [(10, 200, 0), (10, 60, 255)]).wound()
+  white_on_top = wound(one_cell(100, [(10, 200, 0), (10, 60, 255)]))
   expect routes_of(white_on_top) == [[0, 1], [0, 1]]
   expect white_on_top.preview == [102] and white_on_top.errors == [24_025, 2025, 4]
 
-  black_on_top = one_cell(100, [(10, 60, 255), (10, 200, 0)]).wound()
+  black_on_top = wound(one_cell(100, [(10, 60, 255), (10, 200, 0)]))
   expect routes_of(black_on_top) == [[], [0, 1]] and black_on_top.windings[0].stop == :nothing_helps
   expect black_on_top.preview == [55]
 }
 
 test "black goes on again beneath white" {
-  planned = one_cell(100, [(1000, 100, 0), (10, 100, 255)]).wound()
+  planned = wound(one_cell(100, [(1000, 100, 0), (10, 100, 255)]))
   expect routes_of(planned) == [[0, 1, 0, 1], [0, 1]]
   expect planned.preview == [100] and planned.errors == [24_025, 3025, 2025, 1089, 0]
 }
 
 test "rerouting drops a stretch from beneath a layer" {
   job = one_cell(110, [(1000, 100, 0), (10, 160, 50)])
-  planned = job.wound()
+  planned = wound(job)
   expect routes_of(planned) == [[], [0, 1]] and planned.ending == :settled
   expect planned.preview == [126] and planned.errors == [21_025, 2025, 441, 256]
 
-  greedy = job.wound(max_rounds: 0)
+  greedy = wound(job, max_rounds: 0)
   expect routes_of(greedy) == [[0, 1], [0, 1]] and greedy.preview == [89]
 }
 
 test "a gray board that matches the picture is left bare" {
-  planned = one_cell(128, [(1000, 100, 0), (1000, 100, 255)], board_shade: 128).wound()
+  planned = wound(one_cell(128, [(1000, 100, 0), (1000, 100, 255)], board_shade: 128))
   expect planned.windings.all(winding => winding.pegs.is_empty() and winding.stop == :nothing_helps)
   expect planned.preview == [128] and planned.errors == [0]
 }
 
 // The cell ends up too dark, and the white spool would mend that if it lay on top.
 test "a stretch that would be wholly hidden doesn't help" {
-  planned = one_cell(100, [(1000, 60, 255), (10, 255, 50)]).wound()
+  planned = wound(one_cell(100, [(1000, 60, 255), (10, 255, 50)]))
   expect routes_of(planned) == [[], [0, 1]] and planned.windings[0].stop == :nothing_helps
   expect planned.preview == [50]
-}
-
-// Up to five spools draw on three shades, so some share a layer, and some are the board's shade.
-fn shaded_job(seed: Int) -> Job {
-  drawn = if seed % 2 == 0 { random_job(seed) } else { dark_job(seed) }
-  var rng = random.new(-seed)
-  shades = [u8(0), 255, u8(rng.below(256))]
-  spools = List.filled_by(1 + rng.below(5), _ => Spool {
-    length: rng.below(30 * drawn.picture.grid.cell_size),
-    darkness: u8(rng.below(256)),
-    shade: shades[rng.below(3)],
-  })
-
-  Job { ..drawn, spools, board_shade: shades[rng.below(3)] }
 }
 
 test "in any shades, each stretch is the one that trying them all would choose" {
   var stops = Set<Stop>()
   for seed in 0..150 {
     job = shaded_job(seed)
-    planned = job.wound(max_rounds: 0)
+    planned = wound(job, max_rounds: 0)
     expect routes_of(planned) == job.greedy_routes()
     check_plan(job, planned)
     for winding in planned.windings { stops.add(winding.stop) }
@@ -391,10 +274,10 @@ test "in any shades, a settled plan keeps the rules, and has no visit to move or
   var improved = 0
   for seed in 0..300 {
     job = shaded_job(seed)
-    planned = job.wound()
+    planned = wound(job)
     check_plan(job, planned)
     expect planned.ending == :settled and not job.can_reroute(routes_of(planned))
-    improved += Int(planned.error < job.wound(max_rounds: 0).error)
+    improved += Int(planned.error < wound(job, max_rounds: 0).error)
   }
 
   expect improved >= 30
@@ -404,7 +287,7 @@ test "in any shades, a settled plan keeps the rules, and has no visit to move or
 // one.
 test "white on black gives the negative of what black on white gives the negative picture" {
   for seed in 0..200 {
-    job = random_job(seed)
+    job = black_job(seed)
     negative = Job {
       picture: Picture(
         job.picture.grid,
@@ -416,14 +299,14 @@ test "white on black gives the negative of what black on white gives the negativ
       board_shade: 0,
     }
 
-    (planned, negative_plan) = (job.wound(), negative.wound())
+    (planned, negative_plan) = (wound(job), wound(negative))
     expect routes_of(planned) == routes_of(negative_plan) and planned.errors == negative_plan.errors
     expect planned.preview == negative_plan.preview.map(shade => 255 - shade)
   }
 }
 
 test "a used spool's length has two tails in it" {
-  planned = one_cell(55, [(1000, 100, 0)]).with_tails([15]).wound()
+  planned = wound(one_cell(55, [(1000, 100, 0)]).with_tails([15]))
   expect routes_of(planned) == [[0, 1, 0]] and lengths_of(planned) == [50]
   expect planned.preview == [55] and planned.errors == [40_000, 10_000, 0]
   expect planned.instructions().lines().first_items(4) == [
@@ -436,8 +319,8 @@ test "a used spool's length has two tails in it" {
 
 test "a tail is 0 unless it's given" {
   job = one_cell(55, [(1000, 100, 0)])
-  planned = job.wound()
-  expect lengths_of(planned) == [20] and job.with_tails([0]).wound() == planned
+  planned = wound(job)
+  expect lengths_of(planned) == [20] and wound(job.with_tails([0])) == planned
   expect planned.instructions().lines().first_items(4) == [
     "Spool 1: 2 stretches, length 20",
     "Tie on at peg 0, and then wind to:",
@@ -448,19 +331,19 @@ test "a tail is 0 unless it's given" {
 
 test "tails are added to the turns" {
   job = one_cell(55, [(1000, 100, 0)]).with_tails([15])
-  planned = Job { ..job, pegs: job.pegs.map(peg => Peg { ..peg, turn_length: 3 }) }.wound()
+  planned = wound(Job { ..job, pegs: job.pegs.map(peg => Peg { ..peg, turn_length: 3 }) })
   expect routes_of(planned) == [[0, 1, 0]] and lengths_of(planned) == [59]
 }
 
 test "a tail takes no room on a peg" {
   job = one_cell(55, [(1000, 100, 0)]).with_tails([15])
-  planned = Job { ..job, pegs: job.pegs.map(peg => Peg { ..peg, capacity: 1 }) }.wound()
+  planned = wound(Job { ..job, pegs: job.pegs.map(peg => Peg { ..peg, capacity: 1 }) })
   expect routes_of(planned) == [[0, 1]] and lengths_of(planned) == [40]
   expect planned.preview == [155] and planned.windings[0].stop == :pegs_full
 }
 
 test "an unused spool has no tails" {
-  planned = one_cell(255, [(1000, 100, 0)]).with_tails([15]).wound()
+  planned = wound(one_cell(255, [(1000, 100, 0)]).with_tails([15]))
   expect routes_of(planned) == [[]] and lengths_of(planned) == [0]
   expect planned.instructions().starts_with(
     "Spool 1 isn't used: no further stretch would improve the picture.\n\nRerouting stopped"
@@ -468,7 +351,7 @@ test "an unused spool has no tails" {
 }
 
 test "each spool has its own tail" {
-  planned = one_cell(100, [(100_000, 200, 0), (1000, 60, 255)]).with_tails([1500, 0]).wound()
+  planned = wound(one_cell(100, [(100_000, 200, 0), (1000, 60, 255)]).with_tails([1500, 0]))
   expect routes_of(planned) == [[0, 1], [0, 1]] and lengths_of(planned) == [3010, 10]
   expect planned.preview == [102]
   expect planned.instructions() == """
@@ -490,18 +373,18 @@ test "each spool has its own tail" {
 }
 
 test "a spool that goes on again still has just two tails" {
-  planned = one_cell(100, [(1000, 100, 0), (10, 100, 255)]).with_tails([15, 0]).wound()
+  planned = wound(one_cell(100, [(1000, 100, 0), (10, 100, 255)]).with_tails([15, 0]))
   expect routes_of(planned) == [[0, 1, 0, 1], [0, 1]] and lengths_of(planned) == [60, 10]
   expect planned.errors == [24_025, 3025, 2025, 1089, 0]
 }
 
 test "a spool that rerouting empties loses its tails" {
   job = one_cell(110, [(1000, 100, 0), (10, 160, 50)]).with_tails([15, 0])
-  planned = job.wound()
+  planned = wound(job)
   expect routes_of(planned) == [[], [0, 1]] and lengths_of(planned) == [0, 10]
   expect planned.errors == [21_025, 2025, 441, 256]
 
-  greedy = job.wound(max_rounds: 0)
+  greedy = wound(job, max_rounds: 0)
   expect routes_of(greedy) == [[0, 1], [0, 1]] and lengths_of(greedy) == [40, 10]
 }
 
@@ -516,31 +399,24 @@ test "the tails have to fit on the spool too" {
     (Int.max_value(), 1_000_000_000, 2_000_000_020, Stop.nothing_helps),
   ] {
     job = one_cell(55, [(length, 100, 0)]).with_tails([tail])
-    planned = job.wound()
+    planned = wound(job)
     expect lengths_of(planned) == [needed] and planned.windings[0].stop == stop
     check_plan(job, planned)
   }
-}
-
-// The tails are from nothing to more than the whole spool.
-fn tailed_job(seed: Int) -> Job {
-  job = shaded_job(seed)
-  var rng = random.new(seed + 1000)
-  job.with_tails(job.spools.map(_ => rng.below(8 * job.picture.grid.cell_size)))
 }
 
 test "with tails, each stretch is still the best that fits, and a settled plan keeps the rules" {
   var shortened = 0
   for seed in 0..150 {
     job = tailed_job(seed)
-    greedy = job.wound(max_rounds: 0)
+    greedy = wound(job, max_rounds: 0)
     expect routes_of(greedy) == job.greedy_routes()
     check_plan(job, greedy)
 
-    planned = job.wound()
+    planned = wound(job)
     check_plan(job, planned)
     expect planned.ending == :settled and not job.can_reroute(routes_of(planned))
-    shortened += Int(routes_of(planned) != routes_of(shaded_job(seed).wound()))
+    shortened += Int(routes_of(planned) != routes_of(wound(shaded_job(seed))))
   }
 
   expect shortened >= 30
@@ -550,7 +426,7 @@ test "tails change only the lengths, if each spool is longer by two of them" {
   for seed in 0..300 {
     job = tailed_job(seed)
     longer = job.spools.map(spool => Spool { ..spool, length: spool.length + 2 * spool.tail })
-    (planned, plain) = (Job { ..job, spools: longer }.wound(), shaded_job(seed).wound())
+    (planned, plain) = (wound(Job { ..job, spools: longer }), wound(shaded_job(seed)))
     expect routes_of(planned) == routes_of(plain)
     expect planned.preview == plain.preview and planned.errors == plain.errors
     for i, winding in plain.windings {
@@ -558,20 +434,6 @@ test "tails change only the lengths, if each spool is longer by two of them" {
       expect planned.windings[i].length == winding.length + tails
       expect planned.windings[i].stop == winding.stop
     }
-  }
-}
-
-// A black line at the top and another at the bottom, which no helpful stretch joins. Pegs 0 and 1
-// are at the ends of the top one, and 2 and 3 of the bottom one.
-fn two_lines(spools: [Spool]) -> Job {
-  Job {
-    picture: Picture(
-      Grid { columns: 3, rows: 3, cell_size: 10 },
-      [0, 0, 0, 255, 255, 255, 0, 0, 0],
-      [1, 1, 1, 9, 9, 9, 1, 1, 1],
-    ),
-    pegs: List.filled_by(4, i => Peg { x: i % 2 * 30, y: i / 2 * 20 + 5, capacity: 9 }),
-    spools,
   }
 }
 
@@ -584,7 +446,7 @@ fn stopping_lines(planned: Plan) -> List<Text> {
 }
 
 test "with a line left to wind, the sheet only says that nothing helps from the last peg" {
-  planned = two_lines([Spool { length: 1000, darkness: 255 }]).wound()
+  planned = wound(two_lines([Spool { length: 1000, darkness: 255 }]))
   expect routes_of(planned) == [[0, 1]] and planned.errors == [390_150, 195_075]
   expect stopping_lines(planned)
     == ["Tie off there: no further stretch from this peg would improve the picture."]
@@ -593,7 +455,7 @@ test "with a line left to wind, the sheet only says that nothing helps from the 
 test "with room on other pegs, the sheet only blames those that the last peg leads to" {
   var job = two_lines([Spool { length: 1000, darkness: 100 }])
   for peg in [0, 1] { job.pegs[peg].capacity = 1 }
-  planned = job.wound()
+  planned = wound(job)
   expect routes_of(planned) == [[0, 1]] and planned.errors == [390_150, 267_150]
   expect stopping_lines(planned)
     == ["Tie off there: every helpful stretch from this peg goes to a peg that's full."]
@@ -602,7 +464,7 @@ test "with room on other pegs, the sheet only blames those that the last peg lea
 test "with a shorter stretch left elsewhere, the spool is only too short from the last peg" {
   var job = two_lines([Spool { length: 45, darkness: 100 }])
   job.pegs[3].x = 10
-  planned = job.wound()
+  planned = wound(job)
   expect routes_of(planned) == [[0, 1]] and lengths_of(planned) == [30]
   expect planned.errors == [390_150, 267_150]
   expect stopping_lines(planned) == [
@@ -611,7 +473,7 @@ test "with a shorter stretch left elsewhere, the spool is only too short from th
 }
 
 test "the reason for tying off comes after the tail" {
-  planned = two_lines([Spool { length: 10_000, darkness: 255, tail: 1500 }]).wound()
+  planned = wound(two_lines([Spool { length: 10_000, darkness: 255, tail: 1500 }]))
   expect routes_of(planned) == [[0, 1]] and lengths_of(planned) == [3030]
   expect stopping_lines(planned) == [
     "Tie off there, leaving a tail of 1,500: no further stretch from this peg would improve the picture.",
@@ -619,7 +481,7 @@ test "the reason for tying off comes after the tail" {
 }
 
 test "a used spool's reason is about its last peg, and an unused one's is about them all" {
-  planned = two_lines(List.filled(3, Spool { length: 1000, darkness: 255 })).wound()
+  planned = wound(two_lines(List.filled(3, Spool { length: 1000, darkness: 255 })))
   expect routes_of(planned) == [[0, 1], [2, 3], []] and planned.errors == [390_150, 195_075, 0]
   expect stopping_lines(planned) == [
     "Tie off there: no further stretch from this peg would improve the picture.",
@@ -629,12 +491,12 @@ test "a used spool's reason is about its last peg, and an unused one's is about 
 }
 
 test "an unused spool is too short, or has no room, wherever it might start" {
-  expect stopping_lines(two_lines([Spool { length: 29, darkness: 100 }]).wound())
+  expect stopping_lines(wound(two_lines([Spool { length: 29, darkness: 100 }])))
     == ["Spool 1 isn't used: the spool is too short for any helpful stretch whose pegs have room."]
 
   var job = two_lines([Spool { length: 1000, darkness: 100 }])
   for edit peg in job.pegs { peg.capacity = 0 }
-  expect stopping_lines(job.wound())
+  expect stopping_lines(wound(job))
     == ["Spool 1 isn't used: every stretch that would help needs a peg that's full."]
 }
 
@@ -649,8 +511,8 @@ test "each reason on the sheet is true of the finished plan, as it reads" {
   max_rounds = each(0, 1, 100)
   var kinds = Set<(Stop, Bool)>()
   for seed in 0..150 {
-    for job in [random_job(seed), tailed_job(seed)] {
-      planned = job.wound(max_rounds)
+    for job in [black_job(seed), tailed_job(seed)] {
+      planned = wound(job, max_rounds)
       routes = routes_of(planned)
       lines = stopping_lines(planned)
       expect lines.size == job.spools.size
@@ -678,10 +540,10 @@ test "each reason on the sheet is true of the finished plan, as it reads" {
 
 test "once the last spool goes unused because nothing helps, more like it add nothing" {
   spool = Spool { length: 1000, darkness: 255 }
-  enough = two_lines(List.filled(3, spool)).wound()
+  enough = wound(two_lines(List.filled(3, spool)))
   expect enough.windings.last() == Winding { pegs: [], length: 0, stop: :nothing_helps }
 
-  spare = two_lines(List.filled(30, spool)).wound()
+  spare = wound(two_lines(List.filled(30, spool)))
   expect spare.windings[..3] == enough.windings and spare.preview == enough.preview
   expect spare.windings[3..].all(winding => winding.pegs.is_empty())
 }
@@ -695,12 +557,12 @@ test "a stretch that's too faint to change a cell by a whole shade doesn't help"
     spools: [Spool { length: 30, darkness: 5, shade: 230 }],
   }
 
-  unused = faint.wound()
+  unused = wound(faint)
   expect routes_of(unused) == [[]] and unused.errors == [20_625]
   expect stopping_lines(unused)
     == ["Spool 1 (shade 230) isn't used: no further stretch would improve the picture."]
 
-  planned = Job { ..faint, spools: [Spool { ..faint.spools[0], darkness: 6 }] }.wound()
+  planned = wound(Job { ..faint, spools: [Spool { ..faint.spools[0], darkness: 6 }] })
   expect routes_of(planned) == [[0, 1]] and planned.errors == [20_625, 20_478]
   expect planned.preview == [254, 254, 254, 255, 255, 255, 255, 255, 255]
 }
@@ -723,19 +585,7 @@ test "thread begins to count at a darkness times difference of 128, or about 90 
       pegs: [Peg { x: 0, y: 0, capacity: 1 }, Peg { x: 10, y: end_y, capacity: 1 }],
     }
 
-    expect lengths_of(job.wound()).any(length => length > 0) == is_used
-  }
-}
-
-type Kind = black | faint | dark | shaded | tailed
-
-fn drawn_job(kind: Kind, seed: Int) -> Job {
-  match kind {
-    :black => random_job(seed)
-    :faint => faint_job(seed)
-    :dark => dark_job(seed)
-    :shaded => shaded_job(seed)
-    :tailed => tailed_job(seed)
+    expect lengths_of(wound(job)).any(length => length > 0) == is_used
   }
 }
 
@@ -752,7 +602,7 @@ test "the sheets, errors and previews of 500 jobs of each kind match their check
   kind = each(Kind.all)
   var checksum: u32 = 0
   for seed in 0..500 {
-    planned = drawn_job(kind, seed).wound()
+    planned = wound(drawn_job(kind, seed))
     checksum = crc.crc32(checksum, "{planned.instructions()}{planned.errors}")
     checksum = crc.crc32(checksum, planned.preview)
   }
