@@ -1,5 +1,5 @@
 import random
-import ./model { Winding }
+import ./model { LaidThread }
 
 const grid = Grid { columns: 2, rows: 2, cell_size: 10 }
 
@@ -57,11 +57,11 @@ test "the shades, the error and a stretch's gain agree with the model" (
   route: List<Int> = visits.map(peg => Int(peg))
   var canvas = Canvas(picture, black_on_white)
   canvas.paint(:draw, corners, route, 0, darkness)
-  drawn = Winding { route, darkness }
+  drawn = LaidThread { route, darkness }
   expect canvas.shades() == model.preview(grid, corners, [drawn])
   expect canvas.error == model.score(picture, canvas.shades())
 
-  after = model.preview(grid, corners, [drawn, Winding { route: [from, to], darkness }])
+  after = model.preview(grid, corners, [drawn, LaidThread { route: [from, to], darkness }])
   expect canvas.gain(corners[from], corners[to], 0, darkness)
     == canvas.error - model.score(picture, after)
 }
@@ -75,12 +75,12 @@ test "the gain of two stretches agrees with the model, even where they share cel
   var canvas = Canvas(picture, black_on_white)
   canvas.paint(:draw, corners, [1, 2], 0, 60)
   for (from, via, to) in [(0, 1, 0), (0, 1, 2), (1, 2, 0), (2, 0, 1), (2, 2, 0), (1, 0, 0)] {
-    windings = [
-      Winding { route: [1, 2], darkness: 60 },
-      Winding { route: [from, via, to], darkness },
+    threads = [
+      LaidThread { route: [1, 2], darkness: 60 },
+      LaidThread { route: [from, via, to], darkness },
     ]
     expect canvas.gain_via(corners[from], corners[via], corners[to], 0, darkness)
-      == canvas.error - model.score(picture, model.preview(grid, corners, windings))
+      == canvas.error - model.score(picture, model.preview(grid, corners, threads))
   }
 }
 
@@ -93,7 +93,7 @@ test "so does the gain of two long stretches, at any angle to each other" {
   (from, to, darkness) = (0, rng.below(24), u8(rng.below(256)))
   canvas = Canvas(picture, black_on_white)
   for via, gain in canvas.gains_between(ring, from, to, 0, darkness) {
-    after = model.preview(wide, ring, [Winding { route: [from, via, to], darkness }])
+    after = model.preview(wide, ring, [LaidThread { route: [from, via, to], darkness }])
     expect gain == canvas.error - model.score(picture, after)
   }
 }
@@ -104,23 +104,23 @@ test "in any layer of any shades, the preview and the gains agree with the model
     square = Grid { columns: 5, rows: 5, cell_size: 10 }
     picture = Picture(square, List.filled_by(25, _ => u8(rng.below(256))), List.filled(25, 3))
     ring = Peg.ring(7, diameter: 50, capacity: 9)
-    windings = List.filled_by(1 + rng.below(4), layer => Winding {
+    threads = List.filled_by(1 + rng.below(4), layer => LaidThread {
       route: List.filled_by(rng.below(7), _ => rng.below(7)),
       darkness: u8(rng.below(256)),
       shade: u8(2 * rng.below(128) + layer % 2),  // It differs from its neighbors'.
     })
 
     board = u8(rng.below(256))
-    var canvas = Canvas(picture, Palette { board, layers: windings.map(each => each.shade) })
-    for layer, each in reverse windings {
+    var canvas = Canvas(picture, Palette { board, layers: threads.map(each => each.shade) })
+    for layer, each in reverse threads {
       canvas.paint(:draw, ring, each.route, layer, each.darkness)
     }
 
-    expect canvas.shades() == model.preview(square, ring, windings, board)
+    expect canvas.shades() == model.preview(square, ring, threads, board)
     expect canvas.error == model.score(picture, canvas.shades())
 
-    (from, to, layer) = (rng.below(7), rng.below(7), rng.below(windings.size))
-    beside = windings[layer]
+    (from, to, layer) = (rng.below(7), rng.below(7), rng.below(threads.size))
+    beside = threads[layer]
     gains_from = canvas.gains_from(ring, from, layer, beside.darkness)
     gains_between = canvas.gains_between(ring, from, to, layer, beside.darkness)
     for via in 0..7 {
@@ -129,7 +129,7 @@ test "in any layer of any shades, the preview and the gains agree with the model
         ([from, via, to], gains_between[via]),
       ]
       for (route, gain) in cases {
-        more = windings[..layer] + [Winding { ..beside, route }] + windings[layer..]
+        more = threads[..layer] + [LaidThread { ..beside, route }] + threads[layer..]
         expect gain == canvas.error - model.score(picture, model.preview(square, ring, more, board))
       }
     }

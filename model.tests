@@ -58,20 +58,20 @@ pub fn mixed(so_far: Int, shade: Int, cover: Int) -> Int {
 }
 
 // One spool's thread on the board.
-pub data Winding { route: List<Int>, darkness: u8, shade: u8 = 0 }
+pub data LaidThread { route: List<Int>, darkness: u8, shade: u8 = 0 }
 
-pub fn preview(grid: Grid, pegs: [Peg], windings: [Winding], board_shade: u8 = 255) -> List<u8> {
+pub fn preview(grid: Grid, pegs: [Peg], threads: [LaidThread], board_shade: u8 = 255) -> List<u8> {
   List.filled_by(grid.columns * grid.rows, cell => {
     var shade = Int(board_shade), cover = 0
-    for number, winding in windings {
-      for i in 1..winding.route.size {
-        (a, b) = (pegs[winding.route[i - 1]], pegs[winding.route[i]])
-        if darkens(grid, a, b, cell) { cover += ink_between(a, b, winding.darkness) }
+    for number, thread in threads {
+      for i in 1..thread.route.size {
+        (a, b) = (pegs[thread.route[i - 1]], pegs[thread.route[i]])
+        if darkens(grid, a, b, cell) { cover += ink_between(a, b, thread.darkness) }
       }
 
-      is_top_of_layer = windings.get(number + 1)?.shade != winding.shade
+      is_top_of_layer = threads.get(number + 1)?.shade != thread.shade
       if is_top_of_layer {
-        (shade, cover) = (mixed(shade, winding.shade, min(cover, 255)), 0)
+        (shade, cover) = (mixed(shade, thread.shade, min(cover, 255)), 0)
       }
     }
 
@@ -103,11 +103,11 @@ pub fn Job.with_tails(self, tails: [Distance]) -> Job {
 }
 
 pub fn Job.preview(self, routes: [List<Int>]) -> List<u8> {
-  windings = List.filled_by(routes.size, i => {
-    Winding { route: routes[i], darkness: @spools[i].darkness, shade: @spools[i].shade }
+  threads = List.filled_by(routes.size, i => {
+    LaidThread { route: routes[i], darkness: @spools[i].darkness, shade: @spools[i].shade }
   })
 
-  preview(@picture.grid, @pegs, windings, @board_shade)
+  preview(@picture.grid, @pegs, threads, @board_shade)
 }
 
 pub fn Job.score(self, routes: [List<Int>]) -> Int { score(@picture, @preview(routes)) }
