@@ -111,7 +111,7 @@ pub fn black_job(seed: Int) -> Job {
 }
 
 // There's room for 42 turns at most, and a stretch lays at most 4 on a cell, so none turns black.
-pub fn faint_job(seed: Int) -> Job {
+fn faint_job(seed: Int) -> Job {
   drawn = black_job(seed)
   shades = drawn.picture.shades.map(shade => 255 - shade % 12)
   Job {
@@ -122,7 +122,7 @@ pub fn faint_job(seed: Int) -> Job {
 }
 
 // Two stretches turn any cell black, and neither thread nor room is short.
-pub fn dark_job(seed: Int) -> Job {
+fn dark_job(seed: Int) -> Job {
   var rng = random.new(seed)
   side = 3 + rng.below(4)
   shades = List.filled_by(side * side, _ => u8(rng.below(256)))

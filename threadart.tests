@@ -1,15 +1,16 @@
 import crc
 import random
 import ./jobs {
-  Kind, black_job, check_plan, dark_job, drawn_job, faint_job, lengths_of, one_cell, routes_of,
-  rows, shaded_job, tailed_job, two_lines, wound,
+  Kind, black_job, check_plan, drawn_job, lengths_of, one_cell, routes_of, rows, shaded_job,
+  tailed_job, two_lines, wound,
 }
 import ./model { Job }
 
 test "each stretch is the one that trying them all would choose" {
+  kind = each(Kind.black, :shaded, :tailed)
   var stops = Set<Stop>()
   for seed in 0..150 {
-    job = black_job(seed)
+    job = drawn_job(kind, seed)
     planned = wound(job, max_rounds: 0)
     expect routes_of(planned) == job.greedy_routes()
     check_plan(job, planned)
@@ -133,17 +134,18 @@ test "rerouting carries on from the greedy plan, and keeps the rules after every
   expect improved >= 30
 }
 
-test "a settled plan has no visit that could be moved or dropped, in faint or dark thread" {
-  is_faint = each(true, false)
-  var improvable = 0
-  for seed in 0..800 {
-    job = if is_faint { faint_job(seed) } else { dark_job(seed) }
-    planned = wound(job)
+test "a settled plan keeps the rules, and has no visit that could be moved or dropped" {
+  (kind, job_count) = each((Kind.faint, 800), (:dark, 800), (:shaded, 300), (:tailed, 300))
+  var improved = 0
+  for seed in 0..job_count {
+    job = drawn_job(kind, seed)
+    (greedy, planned) = (wound(job, max_rounds: 0), wound(job))
+    check_plan(job, planned)
     expect planned.ending == :settled and not job.can_reroute(routes_of(planned))
-    improvable += Int(job.can_reroute(routes_of(wound(job, max_rounds: 0))))
+    improved += Int(job.can_reroute(routes_of(greedy)) and planned.error < greedy.error)
   }
 
-  expect improvable >= 30
+  expect improved >= 30
 }
 
 // Either stretch to peg 0 would spoil a cell. But they share it, and it can only turn black once.
@@ -255,32 +257,6 @@ test "a stretch that would be wholly hidden doesn't help" {
   planned = wound(one_cell(100, [(1000, 60, 255), (10, 255, 50)]))
   expect routes_of(planned) == [[], [0, 1]] and planned.windings[0].stop == :nothing_helps
   expect planned.preview == [50]
-}
-
-test "in any shades, each stretch is the one that trying them all would choose" {
-  var stops = Set<Stop>()
-  for seed in 0..150 {
-    job = shaded_job(seed)
-    planned = wound(job, max_rounds: 0)
-    expect routes_of(planned) == job.greedy_routes()
-    check_plan(job, planned)
-    for winding in planned.windings { stops.add(winding.stop) }
-  }
-
-  expect stops.size == Stop.all.size
-}
-
-test "in any shades, a settled plan keeps the rules, and has no visit to move or drop" {
-  var improved = 0
-  for seed in 0..300 {
-    job = shaded_job(seed)
-    planned = wound(job)
-    check_plan(job, planned)
-    expect planned.ending == :settled and not job.can_reroute(routes_of(planned))
-    improved += Int(planned.error < wound(job, max_rounds: 0).error)
-  }
-
-  expect improved >= 30
 }
 
 // Black and white are treated alike, so this checks the general way of scoring against the quick
@@ -405,21 +381,13 @@ test "the tails have to fit on the spool too" {
   }
 }
 
-test "with tails, each stretch is still the best that fits, and a settled plan keeps the rules" {
-  var shortened = 0
+test "the drawn tails are long enough to change many plans" {
+  var changed = 0
   for seed in 0..150 {
-    job = tailed_job(seed)
-    greedy = wound(job, max_rounds: 0)
-    expect routes_of(greedy) == job.greedy_routes()
-    check_plan(job, greedy)
-
-    planned = wound(job)
-    check_plan(job, planned)
-    expect planned.ending == :settled and not job.can_reroute(routes_of(planned))
-    shortened += Int(routes_of(planned) != routes_of(wound(shaded_job(seed))))
+    changed += Int(routes_of(wound(tailed_job(seed))) != routes_of(wound(shaded_job(seed))))
   }
 
-  expect shortened >= 30
+  expect changed >= 30
 }
 
 test "tails change only the lengths, if each spool is longer by two of them" {
