@@ -72,6 +72,13 @@ pub fn two_lines(spools: [Spool]) -> Job {
   job
 }
 
+// The picture and the thread are 25 shades from the board, and only the top row has pegs.
+pub fn faint_line(darkness: u8) -> Job {
+  var job = rows([230, 230, 230], [1, 9, 1], [Spool { length: 30, darkness, shade: 230 }])
+  job.pegs.truncate(2)
+  job
+}
+
 // Jobs that are drawn from a seed.
 
 pub type Kind = black | faint | dark | shaded | tailed

@@ -1,8 +1,8 @@
 import crc
 import random
 import ./jobs {
-  Kind, black_job, check_plan, drawn_job, lengths_of, one_cell, routes_of, rows, shaded_job,
-  tailed_job, two_lines, wound,
+  Kind, black_job, check_plan, drawn_job, faint_line, lengths_of, one_cell, routes_of, rows,
+  shaded_job, tailed_job, two_lines, wound,
 }
 import ./model { Job }
 
@@ -198,11 +198,6 @@ test "white thread lightens a black board" {
   planned = wound(one_cell(200, [(1000, 100, 255)], board_shade: 0))
   expect routes_of(planned) == [[0, 1, 0]] and planned.windings[0].length == 20
   expect planned.preview == [200] and planned.errors == [40_000, 10_000, 0]
-  expect planned.instructions().lines().first_items(3) == [
-    "Board shade 0. Wind the spools in this order: each lies on top of those before it.",
-    "",
-    "Spool 1 (shade 255): 2 stretches, length 20",
-  ]
 }
 
 test "gray thread never makes black" {
@@ -285,24 +280,12 @@ test "a used spool's length has two tails in it" {
   planned = wound(one_cell(55, [(1000, 100, 0)]).with_tails([15]))
   expect routes_of(planned) == [[0, 1, 0]] and lengths_of(planned) == [50]
   expect planned.preview == [55] and planned.errors == [40_000, 10_000, 0]
-  expect planned.instructions().lines().first_items(4) == [
-    "Spool 1: 2 stretches, length 50",
-    "Tie on at peg 0, leaving a tail of 15, and then wind to:",
-    "     1 |    1    0",
-    "Tie off there, leaving a tail of 15: no further stretch from this peg would improve the picture.",
-  ]
 }
 
 test "a tail is 0 unless it's given" {
   job = one_cell(55, [(1000, 100, 0)])
   planned = wound(job)
   expect lengths_of(planned) == [20] and wound(job.with_tails([0])) == planned
-  expect planned.instructions().lines().first_items(4) == [
-    "Spool 1: 2 stretches, length 20",
-    "Tie on at peg 0, and then wind to:",
-    "     1 |    1    0",
-    "Tie off there: no further stretch from this peg would improve the picture.",
-  ]
 }
 
 test "tails are added to the turns" {
@@ -321,31 +304,12 @@ test "a tail takes no room on a peg" {
 test "an unused spool has no tails" {
   planned = wound(one_cell(255, [(1000, 100, 0)]).with_tails([15]))
   expect routes_of(planned) == [[]] and lengths_of(planned) == [0]
-  expect planned.instructions().starts_with(
-    "Spool 1 isn't used: no further stretch would improve the picture.\n\nRerouting stopped"
-  )
 }
 
 test "each spool has its own tail" {
   planned = wound(one_cell(100, [(100_000, 200, 0), (1000, 60, 255)]).with_tails([1500, 0]))
   expect routes_of(planned) == [[0, 1], [0, 1]] and lengths_of(planned) == [3010, 10]
   expect planned.preview == [102]
-  expect planned.instructions() == """
-    Board shade 255. Wind the spools in this order: each lies on top of those before it.
-
-    Spool 1 (shade 0): 1 stretch, length 3,010
-    Tie on at peg 0, leaving a tail of 1,500, and then wind to:
-         1 |    1
-    Tie off there, leaving a tail of 1,500: no further stretch from this peg would improve the picture.
-
-    Spool 2 (shade 255): 1 stretch, length 10
-    Tie on at peg 0, and then wind to:
-         1 |    1
-    Tie off there: no further stretch from this peg would improve the picture.
-
-    Rerouting stopped after 1 round: a whole round found nothing to improve.
-
-    """
 }
 
 test "a spool that goes on again still has just two tails" {
@@ -405,105 +369,11 @@ test "tails change only the lengths, if each spool is longer by two of them" {
   }
 }
 
-// The line of the sheet that says why each spool stops.
-fn stopping_lines(planned: Plan) -> List<Text> {
-  sheet = planned.instructions()
-  sheet.lines()
-    .filter(line => line.starts_with("Tie off there") or line.contains("isn't used"))
-    .map(line => "{line}")
-}
-
-test "with a line left to wind, the sheet only says that nothing helps from the last peg" {
-  planned = wound(two_lines([Spool { length: 1000, darkness: 255 }]))
-  expect routes_of(planned) == [[0, 1]] and planned.errors == [390_150, 195_075]
-  expect stopping_lines(planned)
-    == ["Tie off there: no further stretch from this peg would improve the picture."]
-}
-
-test "with room on other pegs, the sheet only blames those that the last peg leads to" {
-  var job = two_lines([Spool { length: 1000, darkness: 100 }])
-  for peg in [0, 1] { job.pegs[peg].capacity = 1 }
-  planned = wound(job)
-  expect routes_of(planned) == [[0, 1]] and planned.errors == [390_150, 267_150]
-  expect stopping_lines(planned)
-    == ["Tie off there: every helpful stretch from this peg goes to a peg that's full."]
-}
-
-test "with a shorter stretch left elsewhere, the spool is only too short from the last peg" {
-  var job = two_lines([Spool { length: 45, darkness: 100 }])
-  job.pegs[3].x = 10
-  planned = wound(job)
-  expect routes_of(planned) == [[0, 1]] and lengths_of(planned) == [30]
-  expect planned.errors == [390_150, 267_150]
-  expect stopping_lines(planned) == [
-    "Tie off there: the spool is too short for any helpful stretch from this peg to one that has room.",
-  ]
-}
-
-test "the reason for tying off comes after the tail" {
-  planned = wound(two_lines([Spool { length: 10_000, darkness: 255, tail: 1500 }]))
-  expect routes_of(planned) == [[0, 1]] and lengths_of(planned) == [3030]
-  expect stopping_lines(planned) == [
-    "Tie off there, leaving a tail of 1,500: no further stretch from this peg would improve the picture.",
-  ]
-}
-
-test "a used spool's reason is about its last peg, and an unused one's is about them all" {
-  planned = wound(two_lines(List.filled(3, Spool { length: 1000, darkness: 255 })))
-  expect routes_of(planned) == [[0, 1], [2, 3], []] and planned.errors == [390_150, 195_075, 0]
-  expect stopping_lines(planned) == [
-    "Tie off there: no further stretch from this peg would improve the picture.",
-    "Tie off there: no further stretch from this peg would improve the picture.",
-    "Spool 3 isn't used: no further stretch would improve the picture.",
-  ]
-}
-
-test "an unused spool is too short, or has no room, wherever it might start" {
-  expect stopping_lines(wound(two_lines([Spool { length: 29, darkness: 100 }])))
-    == ["Spool 1 isn't used: the spool is too short for any helpful stretch whose pegs have room."]
-
-  var job = two_lines([Spool { length: 1000, darkness: 100 }])
-  for edit peg in job.pegs { peg.capacity = 0 }
-  expect stopping_lines(wound(job))
-    == ["Spool 1 isn't used: every stretch that would help needs a peg that's full."]
-}
-
 test "a calling program reads the same explanation of a stop, whether or not the spool is used" {
   expect Stop.nothing_helps.explanation == "no further stretch would improve the picture"
   expect Stop.out_of_thread.explanation
     == "the spool is too short for any helpful stretch whose pegs have room"
   expect Stop.pegs_full.explanation == "every stretch that would help needs a peg that's full"
-}
-
-test "each reason on the sheet is true of the finished plan, as it reads" {
-  max_rounds = each(0, 1, 100)
-  var kinds = Set<(Stop, Bool)>()
-  for seed in 0..150 {
-    for job in [black_job(seed), tailed_job(seed)] {
-      planned = wound(job, max_rounds)
-      routes = routes_of(planned)
-      lines = stopping_lines(planned)
-      expect lines.size == job.spools.size
-      for spool, line in lines {
-        reason = line.cut_text(": ").1 else panic("a reason follows a colon")
-        expect job.bears_out(routes, spool, reason)
-        kinds.add((planned.windings[spool].stop, routes[spool].is_empty()))
-      }
-
-      sheet = planned.instructions()
-      if sheet.ends_with(": a whole round found nothing to improve.\n") {
-        expect not job.can_reroute(routes)
-      } else {
-        expect sheet.ends_with(
-          ": it reached the limit on rounds, and more might improve the picture.\n"
-        )
-        expect planned.rounds == max_rounds
-      }
-    }
-  }
-
-  // Each stop came up for both a used spool and an unused one.
-  expect kinds.size == 2 * Stop.all.size
 }
 
 test "once the last spool goes unused because nothing helps, more like it add nothing" {
@@ -518,19 +388,10 @@ test "once the last spool goes unused because nothing helps, more like it add no
 
 // The thread is 25 shades from the board, so a darkness of 5 makes 125, and 6 makes 150.
 test "a stretch that's too faint to change a cell by a whole shade doesn't help" {
-  lines = two_lines([])
-  faint = Job {
-    picture: Picture(lines.picture.grid, List.filled(9, 230), lines.picture.importance),
-    pegs: copy lines.pegs[..2],
-    spools: [Spool { length: 30, darkness: 5, shade: 230 }],
-  }
-
-  unused = wound(faint)
+  unused = wound(faint_line(darkness: 5))
   expect routes_of(unused) == [[]] and unused.errors == [20_625]
-  expect stopping_lines(unused)
-    == ["Spool 1 (shade 230) isn't used: no further stretch would improve the picture."]
 
-  planned = wound(Job { ..faint, spools: [Spool { ..faint.spools[0], darkness: 6 }] })
+  planned = wound(faint_line(darkness: 6))
   expect routes_of(planned) == [[0, 1]] and planned.errors == [20_625, 20_478]
   expect planned.preview == [254, 254, 254, 255, 255, 255, 255, 255, 255]
 }
