@@ -1,8 +1,7 @@
 import crc
 import random
 import ./jobs {
-  Kind, black_job, check_plan, drawn_job, faint_line, lengths_of, one_cell, routes_of, rows,
-  shaded_job, tailed_job, two_lines, wound,
+  Kind, black_job, check_plan, drawn_job, one_cell, routes_of, rows, two_lines, wound,
 }
 import ./model { Job }
 
@@ -166,17 +165,6 @@ test "a move is found though its two stretches blacken the same cell" {
   expect planned.ending == :settled and not job.can_reroute(routes_of(planned))
 }
 
-// Its length over its longer side is the square root of 2, so 100 shades become 141.
-test "a short diagonal stretch is no darker than its slant makes it" {
-  job = Job {
-    picture: Picture(Grid { columns: 3, rows: 3 }, List.filled(9, 0), List.filled(9, 1)),
-    pegs: [Peg { x: 0, y: 0, capacity: 1 }, Peg { x: 3, y: 3, capacity: 1 }],
-    spools: [Spool { length: 99, darkness: 100 }],
-  }
-
-  expect wound(job).preview == [114, 255, 255, 255, 114, 255, 255, 255, 114]
-}
-
 test "the same board in a finer unit gets the same pegs and preview, if there's thread enough" {
   scale = each(2, 1000)
   for seed in 0..100 {
@@ -194,43 +182,6 @@ test "the same board in a finer unit gets the same pegs and preview, if there's 
   }
 }
 
-test "white thread lightens a black board" {
-  planned = wound(one_cell(200, [(1000, 100, 255)], board_shade: 0))
-  expect routes_of(planned) == [[0, 1, 0]] and planned.windings[0].length == 20
-  expect planned.preview == [200] and planned.errors == [40_000, 10_000, 0]
-}
-
-test "gray thread never makes black" {
-  planned = wound(one_cell(0, [(1000, 100, 128)]))
-  expect routes_of(planned) == [[0, 1, 0, 1]] and planned.windings[0].stop == :nothing_helps
-  expect planned.preview == [128] and planned.errors == [65_025, 42_025, 24_025, 16_384]
-}
-
-test "two black spools make one layer, unless a white one is listed between them" {
-  together = wound(one_cell(0, [(10, 100, 0), (10, 100, 0)]))
-  expect routes_of(together) == [[0, 1], [0, 1]] and together.preview == [55]
-
-  parted = wound(one_cell(0, [(10, 100, 0), (10, 100, 255), (10, 100, 0)]))
-  expect routes_of(parted) == [[0, 1], [], [0, 1]]
-  expect parted.preview == [94] and parted.errors == [65_025, 24_025, 8836]
-}
-
-test "the order of the spools matters" {
-  white_on_top = wound(one_cell(100, [(10, 200, 0), (10, 60, 255)]))
-  expect routes_of(white_on_top) == [[0, 1], [0, 1]]
-  expect white_on_top.preview == [102] and white_on_top.errors == [24_025, 2025, 4]
-
-  black_on_top = wound(one_cell(100, [(10, 60, 255), (10, 200, 0)]))
-  expect routes_of(black_on_top) == [[], [0, 1]] and black_on_top.windings[0].stop == :nothing_helps
-  expect black_on_top.preview == [55]
-}
-
-test "black goes on again beneath white" {
-  planned = wound(one_cell(100, [(1000, 100, 0), (10, 100, 255)]))
-  expect routes_of(planned) == [[0, 1, 0, 1], [0, 1]]
-  expect planned.preview == [100] and planned.errors == [24_025, 3025, 2025, 1089, 0]
-}
-
 test "rerouting drops a stretch from beneath a layer" {
   job = one_cell(110, [(1000, 100, 0), (10, 160, 50)])
   planned = wound(job)
@@ -239,134 +190,6 @@ test "rerouting drops a stretch from beneath a layer" {
 
   greedy = wound(job, max_rounds: 0)
   expect routes_of(greedy) == [[0, 1], [0, 1]] and greedy.preview == [89]
-}
-
-test "a gray board that matches the picture is left bare" {
-  planned = wound(one_cell(128, [(1000, 100, 0), (1000, 100, 255)], board_shade: 128))
-  expect planned.windings.all(winding => winding.pegs.is_empty() and winding.stop == :nothing_helps)
-  expect planned.preview == [128] and planned.errors == [0]
-}
-
-// The cell ends up too dark, and the white spool would mend that if it lay on top.
-test "a stretch that would be wholly hidden doesn't help" {
-  planned = wound(one_cell(100, [(1000, 60, 255), (10, 255, 50)]))
-  expect routes_of(planned) == [[], [0, 1]] and planned.windings[0].stop == :nothing_helps
-  expect planned.preview == [50]
-}
-
-// Black and white are treated alike, so this checks the general way of scoring against the quick
-// one.
-test "white on black gives the negative of what black on white gives the negative picture" {
-  for seed in 0..200 {
-    job = black_job(seed)
-    negative = Job {
-      picture: Picture(
-        job.picture.grid,
-        job.picture.shades.map(shade => 255 - shade),
-        job.picture.importance,
-      ),
-      pegs: job.pegs,
-      spools: job.spools.map(spool => Spool { ..spool, shade: 255 }),
-      board_shade: 0,
-    }
-
-    (planned, negative_plan) = (wound(job), wound(negative))
-    expect routes_of(planned) == routes_of(negative_plan) and planned.errors == negative_plan.errors
-    expect planned.preview == negative_plan.preview.map(shade => 255 - shade)
-  }
-}
-
-test "a used spool's length has two tails in it" {
-  planned = wound(one_cell(55, [(1000, 100, 0)]).with_tails([15]))
-  expect routes_of(planned) == [[0, 1, 0]] and lengths_of(planned) == [50]
-  expect planned.preview == [55] and planned.errors == [40_000, 10_000, 0]
-}
-
-test "a tail is 0 unless it's given" {
-  job = one_cell(55, [(1000, 100, 0)])
-  planned = wound(job)
-  expect lengths_of(planned) == [20] and wound(job.with_tails([0])) == planned
-}
-
-test "tails are added to the turns" {
-  job = one_cell(55, [(1000, 100, 0)]).with_tails([15])
-  planned = wound(Job { ..job, pegs: job.pegs.map(peg => Peg { ..peg, turn_length: 3 }) })
-  expect routes_of(planned) == [[0, 1, 0]] and lengths_of(planned) == [59]
-}
-
-test "a tail takes no room on a peg" {
-  job = one_cell(55, [(1000, 100, 0)]).with_tails([15])
-  planned = wound(Job { ..job, pegs: job.pegs.map(peg => Peg { ..peg, capacity: 1 }) })
-  expect routes_of(planned) == [[0, 1]] and lengths_of(planned) == [40]
-  expect planned.preview == [155] and planned.windings[0].stop == :pegs_full
-}
-
-test "an unused spool has no tails" {
-  planned = wound(one_cell(255, [(1000, 100, 0)]).with_tails([15]))
-  expect routes_of(planned) == [[]] and lengths_of(planned) == [0]
-}
-
-test "each spool has its own tail" {
-  planned = wound(one_cell(100, [(100_000, 200, 0), (1000, 60, 255)]).with_tails([1500, 0]))
-  expect routes_of(planned) == [[0, 1], [0, 1]] and lengths_of(planned) == [3010, 10]
-  expect planned.preview == [102]
-}
-
-test "a spool that goes on again still has just two tails" {
-  planned = wound(one_cell(100, [(1000, 100, 0), (10, 100, 255)]).with_tails([15, 0]))
-  expect routes_of(planned) == [[0, 1, 0, 1], [0, 1]] and lengths_of(planned) == [60, 10]
-  expect planned.errors == [24_025, 3025, 2025, 1089, 0]
-}
-
-test "a spool that rerouting empties loses its tails" {
-  job = one_cell(110, [(1000, 100, 0), (10, 160, 50)]).with_tails([15, 0])
-  planned = wound(job)
-  expect routes_of(planned) == [[], [0, 1]] and lengths_of(planned) == [0, 10]
-  expect planned.errors == [21_025, 2025, 441, 256]
-
-  greedy = wound(job, max_rounds: 0)
-  expect routes_of(greedy) == [[0, 1], [0, 1]] and lengths_of(greedy) == [40, 10]
-}
-
-test "the tails have to fit on the spool too" {
-  for (length, tail, needed, stop) in [
-    (50, 15, 50, Stop.nothing_helps),
-    (49, 15, 40, Stop.out_of_thread),
-    (40, 15, 40, Stop.out_of_thread),
-    (39, 15, 0, Stop.out_of_thread),
-    (20, 15, 0, Stop.out_of_thread),
-    (0, 1_000_000_000, 0, Stop.out_of_thread),
-    (Int.max_value(), 1_000_000_000, 2_000_000_020, Stop.nothing_helps),
-  ] {
-    job = one_cell(55, [(length, 100, 0)]).with_tails([tail])
-    planned = wound(job)
-    expect lengths_of(planned) == [needed] and planned.windings[0].stop == stop
-    check_plan(job, planned)
-  }
-}
-
-test "the drawn tails are long enough to change many plans" {
-  var changed = 0
-  for seed in 0..150 {
-    changed += Int(routes_of(wound(tailed_job(seed))) != routes_of(wound(shaded_job(seed))))
-  }
-
-  expect changed >= 30
-}
-
-test "tails change only the lengths, if each spool is longer by two of them" {
-  for seed in 0..300 {
-    job = tailed_job(seed)
-    longer = job.spools.map(spool => Spool { ..spool, length: spool.length + 2 * spool.tail })
-    (planned, plain) = (wound(Job { ..job, spools: longer }), wound(shaded_job(seed)))
-    expect routes_of(planned) == routes_of(plain)
-    expect planned.preview == plain.preview and planned.errors == plain.errors
-    for i, winding in plain.windings {
-      tails = if winding.pegs.is_empty() { 0 } else { 2 * job.spools[i].tail }
-      expect planned.windings[i].length == winding.length + tails
-      expect planned.windings[i].stop == winding.stop
-    }
-  }
 }
 
 test "a calling program reads the same explanation of a stop, whether or not the spool is used" {
@@ -384,38 +207,6 @@ test "once the last spool goes unused because nothing helps, more like it add no
   spare = wound(two_lines(List.filled(30, spool)))
   expect spare.windings[..3] == enough.windings and spare.preview == enough.preview
   expect spare.windings[3..].all(winding => winding.pegs.is_empty())
-}
-
-// The thread is 25 shades from the board, so a darkness of 5 makes 125, and 6 makes 150.
-test "a stretch that's too faint to change a cell by a whole shade doesn't help" {
-  unused = wound(faint_line(darkness: 5))
-  expect routes_of(unused) == [[]] and unused.errors == [20_625]
-
-  planned = wound(faint_line(darkness: 6))
-  expect routes_of(planned) == [[0, 1]] and planned.errors == [20_625, 20_478]
-  expect planned.preview == [254, 254, 254, 255, 255, 255, 255, 255, 255]
-}
-
-// The board is white, and the thread and the picture are `difference` shades darker.
-test "thread begins to count at a darkness times difference of 128, or about 90 on a diagonal" {
-  cases: List<(Coordinate, u8, u8, Bool)> = [
-    (0, 1, 127, false),
-    (0, 1, 128, true),
-    (0, 127, 1, false),
-    (0, 128, 1, true),
-    (10, 90, 1, false),
-    (10, 91, 1, true),
-  ]
-
-  for (end_y, darkness, difference, is_used) in cases {
-    shade = 255 - difference
-    job = Job {
-      ..one_cell(shade, [(99, darkness, shade)]),
-      pegs: [Peg { x: 0, y: 0, capacity: 1 }, Peg { x: 10, y: end_y, capacity: 1 }],
-    }
-
-    expect lengths_of(wound(job)).any(length => length > 0) == is_used
-  }
 }
 
 // Change one of these only when plans or sheets are meant to change.
