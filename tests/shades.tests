@@ -1,7 +1,7 @@
 // The shades of threads and boards, and how layers mix.
 
-import threadart { Coordinate, Grid, Peg, Picture, Spool }
-import ../jobs { black_job, faint_line, lengths_of, one_cell, routes_of, wound }
+import threadart { Coordinate, Grid, Peg, Picture, Spool, Winding }
+import ../jobs { black_job, faint_line, lengths_of, one_cell, peg_at, routes_of, rows, wound }
 import ../model { Job }
 
 // Its length over its longer side is the square root of 2, so 100 shades become 141.
@@ -19,6 +19,15 @@ test "white thread lightens a black board" {
   planned = wound(one_cell(200, [(1000, 100, 255)], board_shade: 0))
   expect routes_of(planned) == [[0, 1, 0]] and planned.windings[0].length == 20
   expect planned.preview == [200] and planned.errors == [40_000, 10_000, 0]
+}
+
+test "white thread slants across a gray board" {
+  white = Spool { length: 43, darkness: 100, shade: 255 }
+  square = rows([255, 255, 255], [1, 1, 1], [white])
+  planned = wound(Job { ..square, pegs: [peg_at(0, 0), peg_at(30, 30)], board_shade: 100 })
+  expect planned.windings == [Winding { pegs: [0, 1], length: 43, stop: :pegs_full, shade: 255 }]
+  expect planned.preview == [186, 100, 100, 100, 186, 100, 100, 100, 186]
+  expect planned.errors == [216_225, 158_433]
 }
 
 test "gray thread never makes black" {

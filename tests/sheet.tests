@@ -2,7 +2,7 @@
 
 import threadart { Plan, Spool, Stop, Winding }
 import ../jobs {
-  black_job, faint_line, lengths_of, one_cell, routes_of, tailed_job, two_lines, wound,
+  black_job, faint_line, lengths_of, one_cell, routes_of, rows, tailed_job, two_lines, wound,
 }
 
 // The line of the sheet that says why each spool stops.
@@ -44,6 +44,13 @@ test "the instructions list every peg, ten to a line, and say why each spool sto
     Rerouting stopped after 3 rounds: a whole round found nothing to improve.
 
     """
+}
+
+test "with no spools, the sheet is one line" {
+  planned = wound(rows([155], [1], []))
+  expect planned.errors == [30_000]
+  expect planned.instructions()
+    == "Rerouting stopped after 1 round: a whole round found nothing to improve.\n"
 }
 
 // Shades.
@@ -208,6 +215,14 @@ test "thread that's too faint to count is said not to improve the picture" {
   unused = wound(faint_line(darkness: 5))
   expect stopping_lines(unused)
     == ["Spool 1 (shade 230) isn't used: no further stretch would improve the picture."]
+}
+
+test "with no rerouting, the sheet says that it reached the limit on rounds" {
+  planned = wound(rows([155], [1], [Spool { length: 1000, darkness: 100 }]), max_rounds: 0)
+  expect routes_of(planned) == [[0, 1]]
+  sheet = planned.instructions()
+  expect sheet.lines().last()
+    == "Rerouting stopped after 0 rounds: it reached the limit on rounds, and more might improve the picture."
 }
 
 test "each reason on the sheet is true of the finished plan, as it reads" {
