@@ -4,20 +4,12 @@
 import ./canvas { Canvas, route_ink, stretch_ink }
 import ./layers { Palette, group_into_layers, inks_with, layer_of, layer_shades }
 import ./layout { Layout, Strand }
-import ./pegs {
-  Count, Distance, Peg, length_with_tails, route_length, span_at, tails_needed, thread_needed,
-}
+import ./pegs { Peg, length_with_tails, route_length, span_at, tails_needed, thread_needed }
 import ./picture { Grid, Picture }
 import ./routes { Splice, is_route, stretch_sum_splice, visits_to, with_visit_moved }
+import ./spools { Spool }
 
 part proofs/board
-
-pub data Spool {
-  length: Count,
-  darkness: u8,        // How much of a cell a level stretch hides, out of 255, whatever its shade.
-  shade: u8 = 0,       // The thread's own, from 0 for black to 255 for white.
-  tail: Distance = 0,  // The loose thread to leave at each end. It comes out of `length`.
-}
 
 pub data Thread { spool: Spool, layer: Size, route: List<Int>, length: Int }
 

@@ -1,3 +1,5 @@
+import ./pegs { Count }
+
 // A black square with a peg at each corner, numbered clockwise. Its sides run through the middles
 // of the outer cells, and are 30 long.
 fn black_square(capacity: Count, spools: [Spool]) -> Board {

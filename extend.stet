@@ -3,16 +3,9 @@
 import ./board { Board }
 import ./canvas
 import ./layout { Layout }
+import ./stops { Stop }
 
 part proofs/extend
-
-// Why a thread goes no further. The explanation speaks of every peg, as suits an unused spool. A
-// used one's stop is only about stretches from its last peg.
-pub table Stop  | explanation: Str {
-  nothing_helps | "no further stretch would improve the picture"
-  out_of_thread | "the spool is too short for any helpful stretch whose pegs have room"
-  pegs_full     | "every stretch that would help needs a peg that's full"
-}
 
 // A stretch holds the pegs that it goes from and to.
 type Next = stretch(Int, Int) | stop(Stop)

@@ -3,7 +3,7 @@
 // A layer's ink on a cell is the sum of its stretches' cover there. The sum carries on past 255,
 // though the cover doesn't, so that taking a stretch off restores the cell exactly.
 
-import ./board { Spool }
+import ./spools { Spool }
 
 part proofs/layers
 

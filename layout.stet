@@ -2,13 +2,13 @@
 // the pegs and the spools alone, and not by any total that the search keeps. None of this is
 // compiled.
 
-import ./board { Spool }
 import ./canvas { cell_error, route_ink }
-import ./extend { Stop }
 import ./layers { Palette }
 import ./pegs { Peg, length_with_tails }
 import ./picture { Picture }
 import ./routes { visits_to, with_visit_moved }
+import ./spools { Spool }
+import ./stops { Stop }
 
 pub spec data Strand { spool: Spool, layer: Int, route: List<Int> }
 

@@ -1,10 +1,10 @@
 // A slow, plain model of what thread does to a picture, written from README.md's words. It shares
 // nothing with the package but its types.
 
-import ./board { Spool }
-import ./extend { Stop }
 import ./pegs { Distance, Peg }
 import ./picture { Grid, Picture }
+import ./spools { Spool }
+import ./stops { Stop }
 
 // The least whole number that's no shorter than the stretch, found by halving.
 pub fn length_between(a: Peg, b: Peg) -> Int {

@@ -1,13 +1,13 @@
 // What winding a picture comes to.
 
-import ./board { Spool }
 import ./canvas { bare_error, cell_error, route_ink }
-import ./extend { Stop }
 import ./layers { Palette, layer_of, layer_shades }
 import ./layout { Layout, Strand }
 import ./pegs { Distance, Peg, length_with_tails }
 import ./picture { Picture }
 import ./routes { is_route, visits_to }
+import ./spools { Spool }
+import ./stops { Stop, reason_for_tying_off }
 
 part proofs/plan
 
@@ -74,13 +74,6 @@ fn Winding.instructions(self, name: Str) -> Text {
 
   sheet.add("Tie off there{leaving}: {reason_for_tying_off(@stop)}.\n")
   sheet
-}
-
-// A thread only grows from its last peg, so a stretch elsewhere might still help and fit.
-table reason_for_tying_off(stop: Stop) -> Str {
-  :nothing_helps => "no further stretch from this peg would improve the picture"
-  :out_of_thread => "the spool is too short for any helpful stretch from this peg to one that has room"
-  :pegs_full     => "every helpful stretch from this peg goes to a peg that's full"
 }
 
 // What `wind` is proved to give. These are never compiled.

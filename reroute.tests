@@ -1,6 +1,6 @@
-import ./board { Spool }
 import ./pegs { Peg }
 import ./picture { Grid, Picture }
+import ./spools { Spool }
 
 // Winds a route on a square of 4 by 4 cells, and returns it after one round of rerouting. The pegs
 // stand at the corners, numbered clockwise from the top left, and a # is a black cell.

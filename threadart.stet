@@ -12,12 +12,14 @@ import ./pegs
 import ./picture
 import ./plan
 import ./reroute { reroute_threads }
+import ./spools
+import ./stops
 
 pub type Coordinate = pegs.Coordinate
 pub type Distance = pegs.Distance
 pub type Count = pegs.Count
 pub type Peg = pegs.Peg
-pub type Spool = board.Spool
+pub type Spool = spools.Spool
 
 pub type Side = picture.Side
 pub type CellSize = picture.CellSize
@@ -27,7 +29,7 @@ pub type PictureError = picture.PictureError
 
 pub type Plan = plan.Plan
 pub type Winding = plan.Winding
-pub type Stop = extend.Stop
+pub type Stop = stops.Stop
 pub type Ending = plan.Ending
 
 // Works out how to wind the spools, in the order given, so that they look like the picture. Each
