@@ -4,7 +4,7 @@
 set -e
 work=$(mktemp -d)
 trap 'rm -r "$work"' EXIT
-stet build demo/print_plans.stet -o "$work/print_plans"
+stet build tests/print_plans.stet -o "$work/print_plans"
 cd "$work"
 
 STET_CORES=1 ./print_plans > 1.txt

@@ -2,7 +2,7 @@
 // board, for test/cores.sh.
 
 import threadart { Grid, Peg, Plan, Spool }
-import ./portrait { portrait }
+import ../demo/portrait { portrait }
 
 fn main() {
   // The portrait and the ring are symmetrical, so there are ties for a race to break differently.
