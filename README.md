@@ -113,7 +113,7 @@ A stretch or a move *helps* if it lowers the error of the whole preview, with al
 
 `Picture` accepts exactly the lists that are the right size. `Peg.ring` gives the number of pegs, the capacity and the turn length that you ask for.
 
-The claims are at the top of `wind`, apart from the one about the most helpful move, which is on `reroute_visit`. promises.stet and layout.stet define most of their terms, `darkens` and `ink_per_cell` in line.stet state the rule for a stretch, and `layer_shades`, `layer_of` and `shade_under` in layers.stet state the rules for layers.
+The claims are at the top of `wind`, apart from the one about the most helpful move, which is on `reroute_visit`. promises.stet and layout.stet define most of their terms, `covers_cell` and `cover_per_cell` in line.stet state the rule for a stretch, and `layer_shades`, `layer_of` and `shade_under` in layers.stet state the rules for layers.
 
 ## What's only tested
 - The order of the work: that spools are wound in the order given, that rerouting begins only when no stretch can be added, and that `rounds` counts the rounds. Small random jobs are compared with a slow model that tries everything.

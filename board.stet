@@ -1,8 +1,8 @@
 // The board with its threads on it. Every change to a thread goes through `Board.try_splice`, which
 // keeps the rules whatever a search proposes.
 
-import ./canvas { Canvas, route_ink, stretch_ink }
-import ./layers { Palette, group_into_layers, inks_with, layer_of, layer_shades }
+import ./canvas { Canvas, route_cover, stretch_cover }
+import ./layers { Palette, group_into_layers, covers_with, layer_of, layer_shades }
 import ./layout { Layout, Strand }
 import ./pegs { Peg, length_with_tails, route_length, span_at, tails_needed, thread_needed }
 import ./picture { Grid, Picture }
@@ -32,9 +32,9 @@ pub type Board {
   claim @turns.size == @pegs.size and every number, peg in @pegs {
     @turns[number] == turns_on(@threads, number) and @turns[number] <= peg.capacity
   }
-  claim every thread in @threads { thread.layer < @canvas.ink.size }
-  claim every layer, cells in @canvas.ink {
-    every i, ink in cells { ink == ink_on(@canvas.grid, @pegs, @threads, layer, i) }
+  claim every thread in @threads { thread.layer < @canvas.cover.size }
+  claim every layer, cells in @canvas.cover {
+    every i, cover in cells { cover == cover_on(@canvas.grid, @pegs, @threads, layer, i) }
   }
   claim @errors.last() == @canvas.error
     and every i in 1..@errors.size { @errors[i] < @errors[i - 1] }
@@ -71,9 +71,9 @@ pub spec fn turns_on(threads: [Thread], peg: Int) -> Int {
   threads.sum(thread => visits_to(thread.route, peg))
 }
 
-pub spec fn ink_on(grid: Grid, pegs: [Peg], threads: [Thread], layer: Int, cell: Int) -> Int {
+pub spec fn cover_on(grid: Grid, pegs: [Peg], threads: [Thread], layer: Int, cell: Int) -> Int {
   threads.sum(thread => if thread.layer == layer {
-    route_ink(grid, pegs, thread.route, thread.spool.darkness, cell)
+    route_cover(grid, pegs, thread.route, thread.spool.darkness, cell)
   } else {
     0
   })
@@ -139,7 +139,7 @@ pub fn Board.extension(self, spool: Size, from: Int, to: Int) -> Splice {
 // the old stretches for a moment.
 pub fn Board.gains_of_moving(edit self, spool: Size, visit: Size) -> List<Int> {
   require spool < @threads.size, visit < @threads[spool].route.size
-  claim never panics except [canvas.too_much_ink]
+  claim never panics except [canvas.too_much_cover]
   claim identical(self, old self)
   claim result.size == @pegs.size
   spec layout = (old self).layout()
@@ -152,7 +152,7 @@ pub fn Board.gains_of_moving(edit self, spool: Size, visit: Size) -> List<Int> {
 
   thread = @threads[spool]
   (start, end) = (max(visit - 1, 0), min(visit + 2, thread.route.size))
-  proof canvas_has_ink_of_part(self, spool, start, end)
+  proof canvas_has_cover_of_part(self, spool, start, end)
   @canvas.gains_of_moving(
     @pegs,
     thread.route[start..end],
@@ -236,7 +236,7 @@ fn Thread.extra_length(self, pegs: [Peg], splice: Splice) -> i128 {
 // Makes the splice if it fits and lowers the error, and says whether it did.
 pub fn Board.try_splice(edit self, spool: Size, splice: Splice) -> Bool {
   require spool < @threads.size, splice.joins(@pegs.size, @threads[spool].route)
-  claim never panics except [canvas.too_much_ink]
+  claim never panics except [canvas.too_much_cover]
   claim @is_like(old self)
   claim if result { @errors == old @errors + [@canvas.error] } else { identical(self, old self) }
   spec after = (old self).layout_after(spool, splice)
@@ -244,7 +244,7 @@ pub fn Board.try_splice(edit self, spool: Size, splice: Splice) -> Bool {
   claim if result { identical(@layout(), after) }
 
   proof error_is_true(self)
-  proof canvas_has_ink_of_part(self, spool, splice.start, splice.end)
+  proof canvas_has_cover_of_part(self, spool, splice.start, splice.end)
   proof error_after_splice(self, spool, splice)
   if @obstacle(spool, splice) is not none { return false }
 
@@ -283,12 +283,12 @@ fn Thread.apply(edit self, grid: Grid, pegs: [Peg], splice: Splice) {
   }
 
   claim every cell: Int {
-    route_ink(grid, pegs, @route, @spool.darkness, cell)
-      == route_ink(grid, pegs, before.route, @spool.darkness, cell)
-        - route_ink(grid, pegs, removed, @spool.darkness, cell)
-        + route_ink(grid, pegs, splice.section, @spool.darkness, cell)
+    route_cover(grid, pegs, @route, @spool.darkness, cell)
+      == route_cover(grid, pegs, before.route, @spool.darkness, cell)
+        - route_cover(grid, pegs, removed, @spool.darkness, cell)
+        + route_cover(grid, pegs, splice.section, @spool.darkness, cell)
   } by {
-    ink_after_splice(grid, pegs, before.route, splice, @spool.darkness)
+    cover_after_splice(grid, pegs, before.route, splice, @spool.darkness)
   }
 
   proof stretch_sum_splice(@route, splice, (from, to) => span_at(pegs, from, to))

@@ -1,7 +1,7 @@
-// The ink that each layer of thread has laid on each cell, and how far that is from the picture.
+// How much each layer of thread covers each cell, and how far that is from the picture.
 
 import parallel
-import ./layers { Palette, inks_with }
+import ./layers { Palette, covers_with }
 import ./line
 import ./pegs { Count, Peg }
 import ./picture { Grid, Picture }
@@ -29,8 +29,8 @@ fn too_many_cells(count: Int) -> never {
   panic("the picture has too many cells to add up its error")
 }
 
-fn too_much_ink(ink: Int) -> never {
-  proved require ink >= 1 << 32
+fn too_much_cover(cover: Int) -> never {
+  proved require cover >= 1 << 32
 
   panic("over eleven million stretches cross one cell")
 }
@@ -38,7 +38,7 @@ fn too_much_ink(ink: Int) -> never {
 pub type Canvas {
   pub readonly grid: Grid,
   pub readonly palette: Palette,
-  pub readonly ink: List<List<u32>>,  // For each layer, its ink on each cell.
+  pub readonly cover: List<List<u32>>,  // For each layer, its cover on each cell.
   pub readonly cells: List<Cell>,
   pub readonly error: Count,
 }
@@ -46,8 +46,10 @@ pub type Canvas {
   claim @cells.size <= max_cells
   claim @error <= 1 << 62
   claim @error == @cells.sum(cell => cell_error(cell.shade, cell.wanted, cell.importance))
-  claim @ink.size == @palette.layers.size and every layer in @ink { layer.size == @cells.size }
-  claim every i, cell in @cells { cell.shade == @palette.shade_under(inks_with(@ink, i, 0, 0)) }
+  claim @cover.size == @palette.layers.size and every layer in @cover { layer.size == @cells.size }
+  claim every i, cell in @cells {
+    cell.shade == @palette.shade_under(covers_with(@cover, i, 0, 0))
+  }
 
 pub spec fn cell_error(shade: Int, wanted: Int, importance: Int) -> Int {
   claim if importance >= 0 { result >= 0 }
@@ -65,8 +67,8 @@ pub fn Canvas.new(picture: Picture, palette: Palette) -> Canvas {
   claim never panics except [too_many_cells]
   claim result.is_of(picture) and result.palette == palette
   claim result.error == bare_error(picture, palette.board)
-  claim every layer in result.ink {
-    every ink in layer { ink == 0 }
+  claim every layer in result.cover {
+    every cover in layer { cover == 0 }
   }
 
   if picture.shades.size > max_cells { too_many_cells(picture.shades.size) }
@@ -74,8 +76,8 @@ pub fn Canvas.new(picture: Picture, palette: Palette) -> Canvas {
     Cell { shade: palette.board, wanted: picture.shades[i], importance: picture.importance[i] }
   })
 
-  ink = palette.layers.map(_ => List.filled(cells.size, u32(0)))
-  Canvas { grid: picture.grid, palette, ink, cells, error: cells.sum(cell => cell.error()) }
+  cover = palette.layers.map(_ => List.filled(cells.size, u32(0)))
+  Canvas { grid: picture.grid, palette, cover, cells, error: cells.sum(cell => cell.error()) }
 }
 
 pub fn Canvas.shades(self) -> List<u8> { @cells.map(cell => cell.shade) }
@@ -92,10 +94,10 @@ pub spec fn Canvas.error_after(
   opaque
 
   range_list(0, @cells.size)
-    .sum(i => @error_with(i, layer, @more_ink(pegs, removed, added, darkness, i)))
+    .sum(i => @error_with(i, layer, @more_cover(pegs, removed, added, darkness, i)))
 }
 
-pub spec fn Canvas.more_ink(
+pub spec fn Canvas.more_cover(
   self,
   pegs: [Peg],
   removed: [Int],
@@ -103,15 +105,15 @@ pub spec fn Canvas.more_ink(
   darkness: u8,
   at: Int,
 ) -> Int {
-  route_ink(@grid, pegs, added, darkness, at) - route_ink(@grid, pegs, removed, darkness, at)
+  route_cover(@grid, pegs, added, darkness, at) - route_cover(@grid, pegs, removed, darkness, at)
 }
 
-// What one cell's error would be with more ink in a layer.
-pub spec fn Canvas.error_with(self, at: Int, layer: Int, more_ink: Int) -> Int {
+// What one cell's error would be with more cover in a layer.
+pub spec fn Canvas.error_with(self, at: Int, layer: Int, more_cover: Int) -> Int {
   opaque
 
   cell = @cells.get(at) else return 0
-  shade = @palette.shade_under(inks_with(@ink, at, layer, more_ink))
+  shade = @palette.shade_under(covers_with(@cover, at, layer, more_cover))
   cell_error(shade, cell.wanted, cell.importance)
 }
 
@@ -129,32 +131,33 @@ pub fn Canvas.paint(
   layer: Size,
   darkness: u8,
 ) {
-  require layer < @ink.size
+  require layer < @cover.size
   proved require every peg in route { 0 <= peg < pegs.size }
-  proved require stroke is :draw or @has_ink_of(pegs, route, layer, darkness)
-  claim never panics except [too_much_ink]
+  proved require stroke is :draw or @has_cover_of(pegs, route, layer, darkness)
+  claim never panics except [too_much_cover]
   claim @differs_only_in(layer, old self)
-  claim every i, ink in old @ink[layer] {
-    @ink[layer][i] == ink + stroke.sign * route_ink(@grid, pegs, route, darkness, i)
+  claim every i, cover in old @cover[layer] {
+    @cover[layer][i] == cover + stroke.sign * route_cover(@grid, pegs, route, darkness, i)
   }
 
   for next in 1..route.size {
     invariant @differs_only_in(layer, old self)
-    invariant every i, ink in old @ink[layer] {
-      @ink[layer][i]
-        == ink + stroke.sign * route_ink(@grid, pegs, route[..min(next, route.size)], darkness, i)
+    invariant every i, cover in old @cover[layer] {
+      @cover[layer][i]
+        == cover
+          + stroke.sign * route_cover(@grid, pegs, route[..min(next, route.size)], darkness, i)
     }
 
     prove every i in 0..@cells.size {
-      route_ink(@grid, pegs, route[..next + 1], darkness, i)
-        <= route_ink(@grid, pegs, route, darkness, i)
+      route_cover(@grid, pegs, route[..next + 1], darkness, i)
+        <= route_cover(@grid, pegs, route, darkness, i)
     }
 
     (from, to) = (pegs[route[next - 1]], pegs[route[next]])
-    @add_ink(
+    @add_cover(
       line.cells(@grid, from, to),
       layer,
-      stroke.sign * line.ink_per_cell(from, to, darkness),
+      stroke.sign * line.cover_per_cell(from, to, darkness),
     )
   }
 }
@@ -168,20 +171,20 @@ pub fn Canvas.swap_if_better(
   layer: Size,
   darkness: u8,
 ) -> Bool {
-  require layer < @ink.size
+  require layer < @cover.size
   proved require every peg in removed + added { 0 <= peg < pegs.size }
-  proved require @has_ink_of(pegs, removed, layer, darkness)
-  claim never panics except [too_much_ink]
+  proved require @has_cover_of(pegs, removed, layer, darkness)
+  claim never panics except [too_much_cover]
   claim @differs_only_in(layer, old self)
   spec new_error = (old self).error_after(pegs, removed, added, layer, darkness)
   claim result == (new_error < old @error)
   claim if result { @error == new_error } else { identical(self, old self) }
   claim if result {
-    every i, ink in old @ink[layer] {
-      @ink[layer][i]
-        == ink
-          - route_ink(@grid, pegs, removed, darkness, i)
-          + route_ink(@grid, pegs, added, darkness, i)
+    every i, cover in old @cover[layer] {
+      @cover[layer][i]
+        == cover
+          - route_cover(@grid, pegs, removed, darkness, i)
+          + route_cover(@grid, pegs, added, darkness, i)
     }
   }
 
@@ -196,40 +199,40 @@ pub fn Canvas.swap_if_better(
 
   @paint(:erase, pegs, added, layer, darkness)
   @paint(:draw, pegs, removed, layer, darkness)
-  proof same_ink_same_canvas(self, old self, layer)
+  proof same_cover_same_canvas(self, old self, layer)
   false
 }
 
-fn Canvas.add_ink(edit self, crossed: [Int], layer: Size, ink: Int) {
-  require layer < @ink.size
-  proved require ink.abs() <= line.max_ink and every at in crossed { 0 <= at < @cells.size }
-  proved require every i, had in @ink[layer] { had + ink * crossed.count(at => at == i) >= 0 }
-  claim never panics except [too_much_ink]
+fn Canvas.add_cover(edit self, crossed: [Int], layer: Size, cover: Int) {
+  require layer < @cover.size
+  proved require cover.abs() <= line.max_cover and every at in crossed { 0 <= at < @cells.size }
+  proved require every i, had in @cover[layer] { had + cover * crossed.count(at => at == i) >= 0 }
+  claim never panics except [too_much_cover]
   claim @differs_only_in(layer, old self)
-  claim every i, had in old @ink[layer] {
-    @ink[layer][i] == had + ink * crossed.count(at => at == i)
+  claim every i, had in old @cover[layer] {
+    @cover[layer][i] == had + cover * crossed.count(at => at == i)
   }
 
   for done, at in crossed {
-    invariant every i, had in old @ink[layer] {
-      @ink[layer][i] == had + ink * crossed[..done].count(each => each == i)
+    invariant every i, had in old @cover[layer] {
+      @cover[layer][i] == had + cover * crossed[..done].count(each => each == i)
     }
 
-    total = @ink[layer][at] + ink
-    if total > u32.max_value() { too_much_ink(total) }
-    @set_ink(at, layer, u32(total))
+    total = @cover[layer][at] + cover
+    if total > u32.max_value() { too_much_cover(total) }
+    @set_cover(at, layer, u32(total))
   }
 }
 
-inline fn Canvas.set_ink(edit self, at: Size, layer: Size, ink: u32) {
-  require at < @cells.size, layer < @ink.size
+inline fn Canvas.set_cover(edit self, at: Size, layer: Size, cover: u32) {
+  require at < @cells.size, layer < @cover.size
   claim never panics
   claim @differs_only_in(layer, old self)
-  claim @ink[layer] == (old @ink[layer]).with_item_at(at, ink)
+  claim @cover[layer] == (old @cover[layer]).with_item_at(at, cover)
 
-  @ink[layer][at] = ink
+  @cover[layer][at] = cover
   before = @cells[at]
-  after = Cell { ..before, shade: @palette.shade_with(@ink, at, layer, 0) }
+  after = Cell { ..before, shade: @palette.shade_with(@cover, at, layer, 0) }
   @cells[at] = after
   @error += after.error() - before.error()
 }
@@ -240,7 +243,7 @@ pub spec fn Canvas.is_of(self, picture: Picture) -> Bool {
   }
 }
 
-// Whether two canvases are of the same picture and have the same layers, whatever their ink.
+// Whether two canvases are of the same picture and have the same layers, whatever their cover.
 pub spec fn Canvas.is_like(self, other: Canvas) -> Bool {
   @grid == other.grid
     and @palette == other.palette
@@ -252,24 +255,24 @@ pub spec fn Canvas.is_like(self, other: Canvas) -> Bool {
 
 pub spec fn Canvas.differs_only_in(self, layer: Int, other: Canvas) -> Bool {
   @is_like(other)
-    and @ink.size == other.ink.size
-    and every number, ink in @ink { number == layer or ink == other.ink[number] }
+    and @cover.size == other.cover.size
+    and every number, cover in @cover { number == layer or cover == other.cover[number] }
 }
 
-// Whether a route could be erased from a layer without leaving any cell with less than no ink.
-pub spec fn Canvas.has_ink_of(self, pegs: [Peg], route: [Int], layer: Int, darkness: u8) -> Bool {
-  0 <= layer < @ink.size
-    and every i, ink in @ink[layer] { route_ink(@grid, pegs, route, darkness, i) <= ink }
+// Whether a route could be erased from a layer without leaving any cell with less than no cover.
+pub spec fn Canvas.has_cover_of(self, pegs: [Peg], route: [Int], layer: Int, darkness: u8) -> Bool {
+  0 <= layer < @cover.size
+    and every i, cover in @cover[layer] { route_cover(@grid, pegs, route, darkness, i) <= cover }
 }
 
-// The ink that a route's stretches lay on one cell.
-pub spec fn route_ink(grid: Grid, pegs: [Peg], route: [Int], darkness: u8, cell: Int) -> Int {
+// The cover that a route's stretches lay on one cell.
+pub spec fn route_cover(grid: Grid, pegs: [Peg], route: [Int], darkness: u8, cell: Int) -> Int {
   claim result >= 0
 
-  stretch_sum(route, (from, to) => stretch_ink(grid, pegs, from, to, darkness, cell))
+  stretch_sum(route, (from, to) => stretch_cover(grid, pegs, from, to, darkness, cell))
 }
 
-pub spec fn stretch_ink(
+pub spec fn stretch_cover(
   grid: Grid,
   pegs: [Peg],
   from: Int,
@@ -279,5 +282,5 @@ pub spec fn stretch_ink(
 ) -> Int {
   a = pegs.get(from) else return 0
   b = pegs.get(to) else return 0
-  line.ink_laid(grid, a, b, darkness, cell)
+  line.cover_laid(grid, a, b, darkness, cell)
 }

@@ -30,16 +30,16 @@ test "a cell stops at black, and remembers the thread that's under it" {
   expect canvas.shades() == [55, 55, 255, 255]
 }
 
-test "a cell can take ink right up to its limit, and give it all back" {
+test "a cell can take cover right up to its limit, and give it all back" {
   var canvas = Canvas(Picture(grid, [0, 0, 0, 0], [1, 1, 1, 1]), black_on_white)
-  (count, rest) = (Int(u32.max_value()) / line.max_ink, Int(u32.max_value()) % line.max_ink)
+  (count, rest) = (Int(u32.max_value()) / line.max_cover, Int(u32.max_value()) % line.max_cover)
   crossed = List.filled(count, 0)
-  canvas.add_ink(crossed, 0, line.max_ink)
-  canvas.add_ink([0], 0, rest)
-  expect count > 11_000_000 and canvas.ink[0][0] == u32.max_value()
+  canvas.add_cover(crossed, 0, line.max_cover)
+  canvas.add_cover([0], 0, rest)
+  expect count > 11_000_000 and canvas.cover[0][0] == u32.max_value()
 
-  canvas.add_ink(crossed, 0, -line.max_ink)
-  canvas.add_ink([0], 0, 5 - rest)
+  canvas.add_cover(crossed, 0, -line.max_cover)
+  canvas.add_cover([0], 0, 5 - rest)
   expect canvas.shades() == [250, 255, 255, 255]
 }
 

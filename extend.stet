@@ -13,12 +13,12 @@ type Next = stretch(Int, Int) | stop(Stop)
 // Winds each spool in turn as far as it will go, and returns why each one stopped.
 pub fn extend_threads(edit board: Board) -> List<Stop> {
   claim terminates
-  claim never panics except [canvas.too_much_ink]
+  claim never panics except [canvas.too_much_cover]
   claim board.is_like(old board) and result.size == board.threads.size
   claim board.canvas.error < old board.canvas.error or identical(board, old board)
   claim every spool, stop in result { board.layout().stops_for(spool, stop) }
 
-  // One spool's ink can make a stretch worthwhile for an earlier one, by hiding a cell that it
+  // One spool's thread can make a stretch worthwhile for an earlier one, by hiding a cell that it
   // would have spoiled or by lightening one too much. So the reasons only count once a whole pass
   // has added nothing.
   loop {
@@ -42,7 +42,7 @@ pub fn extend_threads(edit board: Board) -> List<Stop> {
 fn extend_thread(edit board: Board, spool: Size) -> Stop {
   require spool < board.threads.size
   claim terminates
-  claim never panics except [canvas.too_much_ink]
+  claim never panics except [canvas.too_much_cover]
   claim board.is_like(old board)
   claim board.canvas.error < old board.canvas.error or identical(board, old board)
   claim board.layout().stops_for(spool, result)

@@ -13,18 +13,20 @@ inline fn Cell.gain(self, before: Int, after: Int) -> Int {
   (before - after) * (before + after - 2 * Int(@wanted)) * @importance
 }
 
-// How much a cell's error would fall if a layer got more ink.
-inline fn Canvas.cell_gain(self, at: Int, layer: Int, ink: Int, is_black_on_white: Bool) -> Int {
-  proved require 0 <= at < @cells.size and 0 <= layer < @ink.size and 0 <= ink <= 2 * line.max_ink
+// How much a cell's error would fall if a layer got more cover.
+inline fn Canvas.cell_gain(self, at: Int, layer: Int, cover: Int, is_black_on_white: Bool) -> Int {
+  proved require 0 <= at < @cells.size
+    and 0 <= layer < @cover.size
+    and 0 <= cover <= 2 * line.max_cover
   proved require if is_black_on_white { @palette.is_black_on_white() }
   claim never panics
-  claim result == @gain_from(at, layer, ink, 0) and result.abs() <= 1 << 24
+  claim result == @gain_from(at, layer, cover, 0) and result.abs() <= 1 << 24
 
   cell = @cells[at]
   after = if is_black_on_white {
-    max(Int(cell.shade) - ink, 0)
+    max(Int(cell.shade) - cover, 0)
   } else {
-    Int(@palette.shade_with(@ink, at, layer, ink))
+    Int(@palette.shade_with(@cover, at, layer, cover))
   }
 
   cell.gain(cell.shade, after)
@@ -32,20 +34,20 @@ inline fn Canvas.cell_gain(self, at: Int, layer: Int, ink: Int, is_black_on_whit
 
 // How much the error would fall if this stretch were drawn in a layer.
 pub fn Canvas.gain(self, from: Peg, to: Peg, layer: Size, darkness: u8) -> Int {
-  require layer < @ink.size
+  require layer < @cover.size
   claim never panics
   claim result.abs() <= 1 << 56
   claim result == range_list(0, @cells.size)
-    .sum(i => @gain_from(i, layer, line.ink_laid(@grid, from, to, darkness, i), 0))
+    .sum(i => @gain_from(i, layer, line.cover_laid(@grid, from, to, darkness, i), 0))
 
-  ink = line.ink_per_cell(from, to, darkness)
+  cover = line.cover_per_cell(from, to, darkness)
   walk = line.Walk(@grid, from, to)
 
   // Each call is compiled to a loop of its own, so black on white doesn't pay for layers.
   if @palette.is_black_on_white() {
-    @gain_along(walk, layer, ink, is_black_on_white: true)
+    @gain_along(walk, layer, cover, is_black_on_white: true)
   } else {
-    @gain_along(walk, layer, ink, is_black_on_white: false)
+    @gain_along(walk, layer, cover, is_black_on_white: false)
   }
 }
 
@@ -53,32 +55,32 @@ inline fn Canvas.gain_along(
   self,
   walk: line.Walk,
   layer: Size,
-  ink: line.Ink,
+  cover: line.Cover,
   is_black_on_white: Bool,
 ) -> Int {
-  proved require walk.grid == @grid and layer < @ink.size
+  proved require walk.grid == @grid and layer < @cover.size
   proved require if is_black_on_white { @palette.is_black_on_white() }
   claim never panics
-  claim result.abs() <= 1 << 56 and result == @gain_ahead(walk, layer, ink)
+  claim result.abs() <= 1 << 56 and result == @gain_ahead(walk, layer, cover)
 
   var gain = 0
   for at in walk {
     invariant gain.abs() <= (walk.steps_left() - _rest.steps_left()) << 26
-    invariant gain + @gain_ahead(_rest, layer, ink) == @gain_ahead(walk, layer, ink)
+    invariant gain + @gain_ahead(_rest, layer, cover) == @gain_ahead(walk, layer, cover)
 
-    gain += @cell_gain(at, layer, ink, is_black_on_white)
+    gain += @cell_gain(at, layer, cover, is_black_on_white)
   }
 
   gain
 }
 
-spec fn Canvas.gain_from(self, at: Int, layer: Int, ink: Int, earlier_ink: Int) -> Int {
-  @error_with(at, layer, earlier_ink) - @error_with(at, layer, earlier_ink + ink)
+spec fn Canvas.gain_from(self, at: Int, layer: Int, cover: Int, earlier_cover: Int) -> Int {
+  @error_with(at, layer, earlier_cover) - @error_with(at, layer, earlier_cover + cover)
 }
 
 // The gain of a stretch from one peg to each of the others.
 pub fn Canvas.gains_from(self, pegs: [Peg], from: Size, layer: Size, darkness: u8) -> List<Int> {
-  require from < pegs.size, layer < @ink.size
+  require from < pegs.size, layer < @cover.size
   claim never panics
   claim result.size == pegs.size
   claim every to, gain in result {
@@ -97,21 +99,21 @@ pub fn Canvas.gains_from(self, pegs: [Peg], from: Size, layer: Size, darkness: u
 
 // How much the error would fall if two stretches were drawn, which meet at `via`.
 fn Canvas.gain_via(self, from: Peg, via: Peg, to: Peg, layer: Size, darkness: u8) -> Int {
-  require layer < @ink.size
+  require layer < @cover.size
   claim never panics
   claim result.abs() <= 1 << 58
   claim result == range_list(0, @cells.size).sum(
     i => @gain_from(
       i,
       layer,
-      line.ink_laid(@grid, from, via, darkness, i) + line.ink_laid(@grid, via, to, darkness, i),
+      line.cover_laid(@grid, from, via, darkness, i) + line.cover_laid(@grid, via, to, darkness, i),
       0,
     )
   )
 
   first = line.Walk(@grid, from, via)
-  first_ink = line.ink_per_cell(from, via, darkness)
-  ink = line.ink_per_cell(via, to, darkness)
+  first_cover = line.cover_per_cell(from, via, darkness)
+  cover = line.cover_per_cell(via, to, darkness)
 
   // In a cell that they share, the second stretch doesn't gain what it would alone.
   var correction = 0
@@ -119,13 +121,13 @@ fn Canvas.gain_via(self, from: Peg, via: Peg, to: Peg, layer: Size, darkness: u8
   walk = line.Walk.near_bend(@grid, from, via, to)
   for at in walk {
     invariant correction.abs() <= (walk.steps_left() - _rest.steps_left()) << 27
-    invariant correction + @correction_ahead(first, _rest, layer, first_ink, ink)
-      == @correction_ahead(first, walk, layer, first_ink, ink)
+    invariant correction + @correction_ahead(first, _rest, layer, first_cover, cover)
+      == @correction_ahead(first, walk, layer, first_cover, cover)
 
     if first.has(at) {
-      correction += @cell_gain(at, layer, first_ink + ink, is_black_on_white)
-        - @cell_gain(at, layer, first_ink, is_black_on_white)
-        - @cell_gain(at, layer, ink, is_black_on_white)
+      correction += @cell_gain(at, layer, first_cover + cover, is_black_on_white)
+        - @cell_gain(at, layer, first_cover, is_black_on_white)
+        - @cell_gain(at, layer, cover, is_black_on_white)
     }
   }
 
@@ -141,7 +143,7 @@ fn Canvas.gains_between(
   layer: Size,
   darkness: u8,
 ) -> List<Int> {
-  require from < pegs.size, to < pegs.size, layer < @ink.size
+  require from < pegs.size, to < pegs.size, layer < @cover.size
   claim never panics
   claim result.size == pegs.size
   claim every via, gain in result {
@@ -169,10 +171,10 @@ pub fn Canvas.gains_of_moving(
   layer: Size,
   darkness: u8,
 ) -> List<Int> {
-  require (route.size == 2 and visit < 2) or (route.size == 3 and visit == 1), layer < @ink.size
+  require (route.size == 2 and visit < 2) or (route.size == 3 and visit == 1), layer < @cover.size
   proved require every peg in route { 0 <= peg < pegs.size }
-  proved require @has_ink_of(pegs, route, layer, darkness)
-  claim never panics except [too_much_ink]
+  proved require @has_cover_of(pegs, route, layer, darkness)
+  claim never panics except [too_much_cover]
   claim identical(self, old self)
   claim result.size == pegs.size
   claim every peg, gain in result {

@@ -1,7 +1,7 @@
 // What layers of thread do to the shade of the board that they lie on.
 //
-// A layer's ink on a cell is the sum of its stretches' cover there. The sum carries on past 255,
-// though the cover doesn't, so that taking a stretch off restores the cell exactly.
+// A layer's cover on a cell is the sum of its stretches' cover there. At 255 the cell is wholly
+// hidden, but the sum carries on, so that taking a stretch off restores the cell exactly.
 
 import ./spools { Spool }
 
@@ -45,19 +45,19 @@ pub fn group_into_layers(spools: [Spool]) -> (List<u8>, List<Size>) {
   (shades, layers)
 }
 
-// Whether it's one layer of black thread on a white board, where ink just subtracts from a shade.
+// Whether it's one layer of black thread on a white board, where cover just subtracts from a shade.
 pub inline fn Palette.is_black_on_white(self) -> Bool {
   @board == 255 and @layers.size == 1 and @layers[0] == 0
 }
 
-// A cell's shade, given each layer's ink on it.
-pub spec fn Palette.shade_under(self, inks: [Int]) -> Int {
+// A cell's shade, given each layer's cover on it.
+pub spec fn Palette.shade_under(self, covers: [Int]) -> Int {
   claim 0 <= result <= 255
 
-  ink = inks.last() else return @board
-  below = @shade_under(inks[..inks.size - 1])
-  shade = @layers.get(inks.size - 1) else return below
-  nearest_mix(below, shade, min(max(ink, 0), 255))
+  cover = covers.last() else return @board
+  below = @shade_under(covers[..covers.size - 1])
+  shade = @layers.get(covers.size - 1) else return below
+  nearest_mix(below, shade, min(max(cover, 0), 255))
 }
 
 // The whole number nearest to `(below * (255 - cover) + shade * cover) / 255`. There are no ties.
@@ -72,18 +72,18 @@ spec fn nearest_mix(below: Int, shade: Int, cover: Int) -> Int {
   (2 * (below * (255 - cover) + shade * cover) + 255) / 510
 }
 
-// The shade that a cell would have with `more` ink in one layer. `ink` has a list for each layer,
-// with a number for each cell.
-pub inline fn Palette.shade_with(self, ink: [List<u32>], cell: Int, layer: Int, more: Int) -> u8 {
-  proved require ink.size == @layers.size and every each in ink { 0 <= cell < each.size }
+// The shade that a cell would have with `more` cover in one layer. `cover` has a list for each
+// layer, with a number for each cell.
+pub inline fn Palette.shade_with(self, cover: [List<u32>], cell: Int, layer: Int, more: Int) -> u8 {
+  proved require cover.size == @layers.size and every each in cover { 0 <= cell < each.size }
   proved require 0 <= more <= u32.max_value()
   claim never panics
-  spec inks = inks_with(ink, cell, layer, more)
-  claim result == @shade_under(inks)
+  spec covers = covers_with(cover, cell, layer, more)
+  claim result == @shade_under(covers)
 
   var shade = @board
   for number, thread in @layers {
-    total = Int(ink[number][cell]) + if number == layer { more } else { 0 }
+    total = Int(cover[number][cell]) + if number == layer { more } else { 0 }
     shade = covered(shade, thread, u8(min(total, 255)))
   }
 
@@ -97,18 +97,18 @@ inline fn covered(below: u8, thread: u8, cover: u8) -> u8 {
   u8((u32(below) * (255 - cover) + u32(thread) * cover + 127) / 255)
 }
 
-// Each layer's ink on a cell, if one of them had `more`.
-pub spec fn inks_with(ink: [List<u32>], cell: Int, layer: Int, more: Int) -> [Int] {
+// Each layer's cover on a cell, if one of them had `more`.
+pub spec fn covers_with(cover: [List<u32>], cell: Int, layer: Int, more: Int) -> [Int] {
   opaque
 
-  claim result.size == ink.size
-  claim every number, each in ink {
+  claim result.size == cover.size
+  claim every number, each in cover {
     if 0 <= cell < each.size {
       result[number] == each[cell] + if number == layer { more } else { 0 }
     }
   }
 
-  range_list(0, ink.size).map(number => {
-    Int(ink[number].get(cell) else 0) + if number == layer { more } else { 0 }
+  range_list(0, cover.size).map(number => {
+    Int(cover[number].get(cell) else 0) + if number == layer { more } else { 0 }
   })
 }

@@ -2,7 +2,7 @@
 // the pegs and the spools alone, and not by any total that the search keeps. None of this is
 // compiled.
 
-import ./canvas { cell_error, route_ink }
+import ./canvas { cell_error, route_cover }
 import ./layers { Palette }
 import ./pegs { Peg, length_with_tails }
 import ./picture { Picture }
@@ -24,25 +24,25 @@ pub spec fn Layout.rewound(self, spool: Int, route: [Int]) -> Layout {
   Layout { ..self, strands: @strands.with_item_at(spool, Strand { ..@strands[spool], route }) }
 }
 
-pub spec fn Layout.ink_on(self, layer: Int, cell: Int) -> Int {
+pub spec fn Layout.cover_on(self, layer: Int, cell: Int) -> Int {
   @strands.sum(strand => if strand.layer == layer {
-    route_ink(@picture.grid, @pegs, strand.route, strand.spool.darkness, cell)
+    route_cover(@picture.grid, @pegs, strand.route, strand.spool.darkness, cell)
   } else {
     0
   })
 }
 
-// Each layer's ink on a cell.
-pub spec fn Layout.inks_on(self, cell: Int) -> [Int] {
+// Each layer's cover on a cell.
+pub spec fn Layout.covers_on(self, cell: Int) -> [Int] {
   opaque
 
   claim result.size == @palette.layers.size
-  claim every layer, ink in result { ink == @ink_on(layer, cell) }
+  claim every layer, cover in result { cover == @cover_on(layer, cell) }
 
-  range_list(0, @palette.layers.size).map(layer => @ink_on(layer, cell))
+  range_list(0, @palette.layers.size).map(layer => @cover_on(layer, cell))
 }
 
-pub spec fn Layout.shade_on(self, cell: Int) -> Int { @palette.shade_under(@inks_on(cell)) }
+pub spec fn Layout.shade_on(self, cell: Int) -> Int { @palette.shade_under(@covers_on(cell)) }
 
 pub spec fn Layout.turns_on(self, peg: Int) -> Int {
   @strands.sum(strand => visits_to(strand.route, peg))

@@ -1,7 +1,6 @@
-// Which cells a stretch of thread covers, and by how much. Here "darken" means cover, as it does in
-// a spool's `darkness`, whatever the thread's shade.
+// Which cells a stretch of thread covers, and by how much.
 //
-// A stretch that's at least as wide as it's tall darkens one cell in each column: the one where it
+// A stretch that's at least as wide as it's tall covers one cell in each column: the one where it
 // crosses the middle of that column. A taller stretch does the same for rows. The arithmetic is
 // exact, so neither the direction of winding nor the machine makes a difference.
 
@@ -10,13 +9,14 @@ import ./picture { CellSize, Grid, Side }
 
 part proofs/line
 
-// A diagonal stretch of the darkest thread lays 255 times the square root of 2.
-pub const max_ink = 361
+// On a diagonal, the highest `darkness` gives a cover of 255 times the square root of 2.
+pub const max_cover = 361
 
-pub type Ink = Int where 0 <= it <= max_ink
+pub type Cover = Int where 0 <= it <= max_cover
 
-// How much of each of its cells a stretch hides. For a level or upright one, that's `darkness`.
-pub fn ink_per_cell(from: Peg, to: Peg, darkness: u8) -> Ink {
+// A stretch's cover is how much it hides of each of its cells. For a level or upright one, that's
+// `darkness`.
+pub fn cover_per_cell(from: Peg, to: Peg, darkness: u8) -> Cover {
   claim never panics
 
   // It's the whole number nearest to `darkness * length / side`, and a half rounds up.
@@ -29,7 +29,7 @@ pub fn ink_per_cell(from: Peg, to: Peg, darkness: u8) -> Ink {
     is_nearest_root(result, darkness * darkness * (across * across + down * down), side * side)
   }
 
-  // No stretch is lighter than a level one, or darker than a diagonal one.
+  // No stretch covers less than a level one, or more than a diagonal one.
   claim if side > 0 {
     darkness <= result and 1000 * result <= 1415 * darkness + 500
   }
@@ -38,23 +38,24 @@ pub fn ink_per_cell(from: Peg, to: Peg, darkness: u8) -> Ink {
   longer_side = max(width, height)
   if longer_side == 0 { return 0 }
 
-  // The length stays squared until the end, since rounding it would darken a short stretch.
+  // The length stays squared until the end, since rounding it would give a short stretch too much
+  // cover.
   top = i128(darkness) * darkness * (width * width + height * height)
   bottom = longer_side * longer_side
   prove bottom <= width * width + height * height <= 2 * bottom
-  ink = nearest_root(top, bottom)
-  proof root_is_between(ink, top, bottom, darkness)
-  ink
+  cover = nearest_root(top, bottom)
+  proof root_is_between(cover, top, bottom, darkness)
+  cover
 }
 
 // The whole number nearest to the square root of `top / bottom`.
-fn nearest_root(top: i128, bottom: Int) -> Ink {
+fn nearest_root(top: i128, bottom: Int) -> Cover {
   proved require bottom > 0 and 0 <= top <= 2 * 255 * 255 * bottom
   claim never panics
   claim is_nearest_root(result, top, bottom)
 
   twice_root = Int(4 * top / bottom).isqrt()
-  prove twice_root < 2 * max_ink
+  prove twice_root < 2 * max_cover
   (twice_root + 1) / 2
 }
 
@@ -64,14 +65,14 @@ spec fn is_nearest_root(root: Int, top: Int, bottom: Int) -> Bool {
   low * low * bottom <= 4 * top < high * high * bottom
 }
 
-pub spec fn ink_laid(grid: Grid, from: Peg, to: Peg, darkness: u8, cell: Int) -> Int {
+pub spec fn cover_laid(grid: Grid, from: Peg, to: Peg, darkness: u8, cell: Int) -> Int {
   claim result >= 0
 
-  if darkens(grid, from, to, cell) { ink_per_cell(from, to, darkness) } else { 0 }
+  if covers_cell(grid, from, to, cell) { cover_per_cell(from, to, darkness) } else { 0 }
 }
 
-// Whether a stretch darkens a cell. This is README.md's rule, and shares no code with `Walk`.
-pub spec fn darkens(grid: Grid, from: Peg, to: Peg, cell: Int) -> Bool {
+// Whether a stretch covers a cell. This is README.md's rule, and shares no code with `Walk`.
+pub spec fn covers_cell(grid: Grid, from: Peg, to: Peg, cell: Int) -> Bool {
   opaque
 
   if grid.columns == 0 or not (0 <= cell < grid.columns * grid.rows) { return false }
@@ -108,14 +109,14 @@ pub fn cells(grid: Grid, from: Peg, to: Peg) -> List<Int> {
   claim never panics
   claim every cell in result { 0 <= cell < grid.columns * grid.rows }
   claim every cell: Int {
-    result.count(at => at == cell) == Int(darkens(grid, from, to, cell))
+    result.count(at => at == cell) == Int(covers_cell(grid, from, to, cell))
   }
 
   var found = List<Int>()
   for at in Walk(grid, from, to) {
     invariant every cell: Int {
       found.count(each => each == cell) + Int(_rest.will_visit(cell))
-        == Int(darkens(grid, from, to, cell))
+        == Int(covers_cell(grid, from, to, cell))
     }
 
     decreases _rest.steps_left()
@@ -126,7 +127,7 @@ pub fn cells(grid: Grid, from: Peg, to: Peg) -> List<Int> {
   found
 }
 
-// Visits each cell that a stretch darkens, once. Parts that are off the grid darken nothing.
+// Visits each cell that a stretch covers, once. Parts that are off the grid cover nothing.
 //
 // It takes a step for each column, or for each row if the stretch is tall. The stretch's position
 // across, in cells, is `lane + fraction / whole`.
@@ -160,7 +161,7 @@ fn Axis.reversed(self) -> Axis { Axis { start: @end, end: @start } }
 pub fn Walk.new(grid: Grid, from: Peg, to: Peg) -> Walk {
   claim never panics
   claim result.grid == grid
-  claim every cell: Int { result.will_visit(cell) == darkens(grid, from, to, cell) }
+  claim every cell: Int { result.will_visit(cell) == covers_cell(grid, from, to, cell) }
 
   walk_within(grid, from, to, any_reach)
 }
@@ -176,7 +177,9 @@ pub fn Walk.near_bend(grid: Grid, from: Peg, via: Peg, to: Peg) -> Walk {
   claim never panics
   claim result.grid == grid
   claim every cell: Int {
-    if darkens(grid, from, via, cell) { result.will_visit(cell) == darkens(grid, via, to, cell) }
+    if covers_cell(grid, from, via, cell) {
+      result.will_visit(cell) == covers_cell(grid, via, to, cell)
+    }
   }
 
   // `spread / sides` is about the sine of the angle between the two, so after `reach` they're more
@@ -189,7 +192,7 @@ pub fn Walk.near_bend(grid: Grid, from: Peg, via: Peg, to: Peg) -> Walk {
   if reach >= any_reach { return Walk(grid, via, to) }
   prove grid.cell_size * sides < reach * spread
   prove every cell: Int {
-    if darkens(grid, from, via, cell) and darkens(grid, via, to, cell) {
+    if covers_cell(grid, from, via, cell) and covers_cell(grid, via, to, cell) {
       is_near(grid, via, cell, reach)
     }
   } by {
@@ -202,10 +205,10 @@ pub fn Walk.near_bend(grid: Grid, from: Peg, via: Peg, to: Peg) -> Walk {
 // The direction of winding makes no difference.
 pub proof fn either_way(grid: Grid, from: Peg, to: Peg, darkness: u8) {
   claim every cell: Int {
-    darkens(grid, from, to, cell) == darkens(grid, to, from, cell)
+    covers_cell(grid, from, to, cell) == covers_cell(grid, to, from, cell)
   }
 
-  claim ink_per_cell(from, to, darkness) == ink_per_cell(to, from, darkness)
+  claim cover_per_cell(from, to, darkness) == cover_per_cell(to, from, darkness)
 }
 
 // Walks a stretch, but may leave out the cells that are `reach` or more from its first peg.
@@ -214,7 +217,7 @@ fn walk_within(grid: Grid, from: Peg, to: Peg, reach: Reach) -> Walk {
   claim result.grid == grid
   claim every cell: Int {
     if reach == any_reach or is_near(grid, from, cell, reach) {
-      result.will_visit(cell) == darkens(grid, from, to, cell)
+      result.will_visit(cell) == covers_cell(grid, from, to, cell)
     }
   }
 

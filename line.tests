@@ -12,25 +12,26 @@ test "level, upright and slanting stretches" {
   expect cells(three_by_three, peg_at(0, 0), peg_at(30, 15)) == [0, 1, 5]
 }
 
-test "only the part that's over the grid darkens it" {
+test "only the part that's over the grid covers it" {
   expect cells(three_by_three, peg_at(-500, 15), peg_at(500, 15)) == [3, 4, 5]
   expect cells(three_by_three, peg_at(0, -10), peg_at(40, 30)) == [1, 5]
   expect cells(three_by_three, peg_at(0, 30), peg_at(30, 30)).is_empty()
   expect cells(three_by_three, peg_at(15, 15), peg_at(15, 15)).is_empty()
 }
 
-test "a slanting stretch is darker in each cell, since it lays more thread there" {
-  expect ink_per_cell(peg_at(0, 0), peg_at(0, 900), 100) == 100
-  expect ink_per_cell(peg_at(0, 0), peg_at(400, 300), 100) == 125
-  expect ink_per_cell(peg_at(0, 0), peg_at(1, 1), 255) == 361
-  expect ink_per_cell(peg_at(0, 0), peg_at(10, 1), 100) == 100
-  expect ink_per_cell(peg_at(0, 0), peg_at(4, 3), 2) == 3  // A half rounds up.
+test "a slanting stretch covers more of each cell, since it lays more thread there" {
+  expect cover_per_cell(peg_at(0, 0), peg_at(0, 900), 100) == 100
+  expect cover_per_cell(peg_at(0, 0), peg_at(400, 300), 100) == 125
+  expect cover_per_cell(peg_at(0, 0), peg_at(1, 1), 255) == 361
+  expect cover_per_cell(peg_at(0, 0), peg_at(10, 1), 100) == 100
+  expect cover_per_cell(peg_at(0, 0), peg_at(4, 3), 2) == 3  // A half rounds up.
 }
 
 fn agrees_with_model(grid: Grid, from: Peg, to: Peg, darkness: u8) -> Bool {
   all_cells = List.filled_by(grid.columns * grid.rows, cell => cell)
-  cells(grid, from, to).sorted() == all_cells.filter(cell => model.darkens(grid, from, to, cell))
-    and ink_per_cell(from, to, darkness) == model.ink_between(from, to, darkness)
+  cells(grid, from, to).sorted()
+      == all_cells.filter(cell => model.covers_cell(grid, from, to, cell))
+    and cover_per_cell(from, to, darkness) == model.cover_between(from, to, darkness)
 }
 
 type SmallSide = Int where 0 <= it <= 9
@@ -78,5 +79,5 @@ test "a stretch doesn't drift over a hundred thousand steps on the largest grid"
   grid = Grid { columns: far, rows: far }
   (from, to) = (peg_at(far - 100_000, far - 77_777), peg_at(far, far))
   found = cells(grid, from, to)
-  expect found.size == 100_000 and found.all(cell => model.darkens(grid, from, to, cell))
+  expect found.size == 100_000 and found.all(cell => model.covers_cell(grid, from, to, cell))
 }

@@ -18,7 +18,7 @@ pub fn length_between(a: Peg, b: Peg) -> Int {
   low
 }
 
-pub fn darkens(grid: Grid, a: Peg, b: Peg, cell: Int) -> Bool {
+pub fn covers_cell(grid: Grid, a: Peg, b: Peg, cell: Int) -> Bool {
   (column, row) = (cell % grid.columns, cell / grid.columns)
   if Int(a.x - b.x).abs() >= Int(a.y - b.y).abs() {
     crosses_middle((a.x, a.y), (b.x, b.y), column, row, grid.cell_size)
@@ -39,16 +39,16 @@ fn crosses_middle(a: (Int, Int), b: (Int, Int), column: Int, row: Int, size: i12
   row * size * scale <= height < (row + 1) * size * scale
 }
 
-// Counts up from `darkness` while `ink + 1/2` is no more than `darkness * length / side`. Both are
-// squared, so the length is never rounded.
-pub fn ink_between(a: Peg, b: Peg, darkness: u8) -> Int {
+// Counts up from `darkness` while `cover + 1/2` is no more than `darkness * length / side`. Both
+// are squared, so the length is never rounded.
+pub fn cover_between(a: Peg, b: Peg, darkness: u8) -> Int {
   (across, down) = (i128(a.x) - b.x, i128(a.y) - b.y)
   side = max(across.abs(), down.abs())
   if side == 0 { return 0 }
   limit = 4 * Int(darkness).pow(2) * (across * across + down * down)
-  var ink = Int(darkness)
-  while (2 * ink + 1).pow(2) * side * side <= limit { ink += 1 }
-  ink
+  var cover = Int(darkness)
+  while (2 * cover + 1).pow(2) * side * side <= limit { cover += 1 }
+  cover
 }
 
 // What a layer turns a cell's shade to.
@@ -66,7 +66,7 @@ pub fn preview(grid: Grid, pegs: [Peg], threads: [LaidThread], board_shade: u8 =
     for number, thread in threads {
       for i in 1..thread.route.size {
         (a, b) = (pegs[thread.route[i - 1]], pegs[thread.route[i]])
-        if darkens(grid, a, b, cell) { cover += ink_between(a, b, thread.darkness) }
+        if covers_cell(grid, a, b, cell) { cover += cover_between(a, b, thread.darkness) }
       }
 
       is_top_of_layer = threads.get(number + 1)?.shade != thread.shade

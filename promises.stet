@@ -2,7 +2,7 @@
 
 part of plan
 
-import ./canvas { bare_error, cell_error, route_ink }
+import ./canvas { bare_error, cell_error, route_cover }
 import ./layers { Palette, layer_of, layer_shades }
 import ./layout { Layout, Strand }
 import ./pegs { Peg, length_with_tails }
@@ -45,7 +45,7 @@ pub spec fn Plan.has_true_preview(self, picture: Picture, pegs: [Peg], spools: [
     }
 }
 
-// With black thread on a white board, each stretch just takes its ink off a cell's shade.
+// With black thread on a white board, each stretch just takes its cover off a cell's shade.
 pub spec fn Plan.has_black_on_white_preview(
   self,
   picture: Picture,
@@ -58,7 +58,7 @@ pub spec fn Plan.has_black_on_white_preview(
       shade == max(
         0,
         255 - range_list(0, spools.size).sum(i => {
-          route_ink(picture.grid, pegs, @windings[i].pegs, spools[i].darkness, cell)
+          route_cover(picture.grid, pegs, @windings[i].pegs, spools[i].darkness, cell)
         }),
       )
     }

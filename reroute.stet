@@ -5,7 +5,7 @@ import ./canvas
 import ./routes { Splice }
 
 pub fn reroute_threads(edit board: Board) {
-  claim never panics except [canvas.too_much_ink]
+  claim never panics except [canvas.too_much_cover]
   claim board.is_like(old board)
   claim board.canvas.error < old board.canvas.error
     or (identical(board, old board) and board.layout().is_settled())
@@ -16,7 +16,7 @@ pub fn reroute_threads(edit board: Board) {
 fn reroute_thread(edit board: Board, spool: Size) {
   require spool < board.threads.size
   spec layout = (old board).layout()
-  claim never panics except [canvas.too_much_ink]
+  claim never panics except [canvas.too_much_cover]
   claim board.is_like(old board)
   claim board.canvas.error < old board.canvas.error
     or (identical(board, old board)
@@ -33,7 +33,7 @@ fn reroute_thread(edit board: Board, spool: Size) {
 fn reroute_visit(edit board: Board, spool: Size, visit: Size) {
   require spool < board.threads.size, visit < board.threads[spool].route.size
   spec layout = (old board).layout()
-  claim never panics except [canvas.too_much_ink]
+  claim never panics except [canvas.too_much_cover]
   claim board.is_like(old board)
   claim board.canvas.error < old board.canvas.error
     or (identical(board, old board) and layout.has_settled_visit(spool, visit))

@@ -45,7 +45,7 @@ pub fn wind(
   board_shade: u8 = 255,
 ) -> Plan uses Log {
   claim terminates
-  claim never panics except [canvas.too_many_cells, canvas.too_much_ink]
+  claim never panics except [canvas.too_many_cells, canvas.too_much_cover]
   claim if picture.shades.size <= 1 << 38 { canvas.too_many_cells never called }
 
   claim result.windings.size == spools.size and result.has_shades_of(spools, board_shade)
@@ -88,7 +88,7 @@ pub fn wind(
   }
 
   spec layout = board.layout()
-  spec inked = board.canvas
+  spec painted = board.canvas
   proof shades_are_true(board)
   planned = Plan {
     windings: List.filled_by(spools.size, i => {
@@ -110,7 +110,7 @@ pub fn wind(
   }
 
   // The proof of `has_true_error` takes a minute without this.
-  proof error_of_preview(inked, picture, planned.preview)
+  proof error_of_preview(painted, picture, planned.preview)
   prove plan.layout_of(planned, picture, pegs, spools).strands == layout.strands
   prove identical(plan.layout_of(planned, picture, pegs, spools), layout)
   prove planned.has_true_preview(picture, pegs, spools)

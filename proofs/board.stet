@@ -6,8 +6,8 @@ proof fn totals_are_true(board: Board) {
   claim every peg: Int { board.layout().turns_on(peg) == turns_on(board.threads, peg) }
   claim every layer: Int {
     every cell: Int {
-      board.layout().ink_on(layer, cell)
-        == ink_on(board.canvas.grid, board.pegs, board.threads, layer, cell)
+      board.layout().cover_on(layer, cell)
+        == cover_on(board.canvas.grid, board.pegs, board.threads, layer, cell)
     }
   }
 }
@@ -15,7 +15,7 @@ proof fn totals_are_true(board: Board) {
 pub proof fn shades_are_true(board: Board) {
   claim every i, cell in board.canvas.cells { cell.shade == board.layout().shade_on(i) } by {
     totals_are_true(board)
-    prove board.layout().inks_on(i) == inks_with(board.canvas.ink, i, 0, 0)
+    prove board.layout().covers_on(i) == covers_with(board.canvas.cover, i, 0, 0)
   }
 }
 
@@ -37,10 +37,10 @@ proof fn totals_after_rewinding(layout: Layout, spool: Int, route: [Int]) {
 
   claim every layer: Int {
     every cell: Int {
-      more_ink = route_ink(grid, layout.pegs, route, darkness, cell)
-        - route_ink(grid, layout.pegs, strand.route, darkness, cell)
-      layout.rewound(spool, route).ink_on(layer, cell)
-        == layout.ink_on(layer, cell) + if layer == strand.layer { more_ink } else { 0 }
+      more_cover = route_cover(grid, layout.pegs, route, darkness, cell)
+        - route_cover(grid, layout.pegs, strand.route, darkness, cell)
+      layout.rewound(spool, route).cover_on(layer, cell)
+        == layout.cover_on(layer, cell) + if layer == strand.layer { more_cover } else { 0 }
     }
   }
 }
@@ -63,14 +63,14 @@ proof fn error_after_splice(board: Board, spool: Int, splice: Splice) {
       == board.canvas.error_with(
         i,
         thread.layer,
-        board.canvas.more_ink(board.pegs, removed, splice.section, darkness, i),
+        board.canvas.more_cover(board.pegs, removed, splice.section, darkness, i),
       )
   } by {
-    inks_after_splice(board, spool, splice, i)
+    covers_after_splice(board, spool, splice, i)
   }
 }
 
-proof fn inks_after_splice(board: Board, spool: Int, splice: Splice, cell: Int) {
+proof fn covers_after_splice(board: Board, spool: Int, splice: Splice, cell: Int) {
   require 0 <= spool < board.threads.size, 0 <= cell < board.canvas.cells.size
 
   thread = board.threads[spool]
@@ -79,30 +79,30 @@ proof fn inks_after_splice(board: Board, spool: Int, splice: Splice, cell: Int) 
 
   removed = thread.route[splice.start..splice.end]
   (grid, darkness) = (board.canvas.grid, thread.spool.darkness)
-  more_ink = board.canvas.more_ink(board.pegs, removed, splice.section, darkness, cell)
-  claim board.layout_after(spool, splice).inks_on(cell)
-    == inks_with(board.canvas.ink, cell, thread.layer, more_ink)
+  more_cover = board.canvas.more_cover(board.pegs, removed, splice.section, darkness, cell)
+  claim board.layout_after(spool, splice).covers_on(cell)
+    == covers_with(board.canvas.cover, cell, thread.layer, more_cover)
 
   totals_after_rewinding(board.layout(), spool, splice.spliced(thread.route))
-  ink_after_splice(grid, board.pegs, thread.route, splice, darkness)
-  prove every layer, ink in board.canvas.ink {
-    board.layout_after(spool, splice).ink_on(layer, cell)
-      == ink[cell] + if layer == thread.layer { more_ink } else { 0 }
+  cover_after_splice(grid, board.pegs, thread.route, splice, darkness)
+  prove every layer, cover in board.canvas.cover {
+    board.layout_after(spool, splice).cover_on(layer, cell)
+      == cover[cell] + if layer == thread.layer { more_cover } else { 0 }
   }
 }
 
-proof fn ink_after_splice(grid: Grid, pegs: [Peg], route: [Int], splice: Splice, darkness: u8) {
+proof fn cover_after_splice(grid: Grid, pegs: [Peg], route: [Int], splice: Splice, darkness: u8) {
   require splice.end <= route.size, splice.keeps_ends(route)
   claim every cell: Int {
-    route_ink(grid, pegs, splice.spliced(route), darkness, cell)
-      == route_ink(grid, pegs, route, darkness, cell)
-        - route_ink(grid, pegs, route[splice.start..splice.end], darkness, cell)
-        + route_ink(grid, pegs, splice.section, darkness, cell)
+    route_cover(grid, pegs, splice.spliced(route), darkness, cell)
+      == route_cover(grid, pegs, route, darkness, cell)
+        - route_cover(grid, pegs, route[splice.start..splice.end], darkness, cell)
+        + route_cover(grid, pegs, splice.section, darkness, cell)
   } by {
     stretch_sum_splice(
       route,
       splice,
-      (from, to) => stretch_ink(grid, pegs, from, to, darkness, cell),
+      (from, to) => stretch_cover(grid, pegs, from, to, darkness, cell),
     )
   }
 }
@@ -147,8 +147,8 @@ proof fn error_after_extending(board: Board, spool: Int, from: Int, to: Int) {
   error_after_splice(board, spool, splice)
   removed = thread.route[splice.start..splice.end]
   prove every cell: Int {
-    route_ink(grid, board.pegs, removed, darkness, cell)
-      == route_ink(grid, board.pegs, [], darkness, cell)
+    route_cover(grid, board.pegs, removed, darkness, cell)
+      == route_cover(grid, board.pegs, [], darkness, cell)
   }
 }
 
@@ -170,11 +170,11 @@ proof fn error_after_moving(board: Board, spool: Int, visit: Int, peg: Int) {
 
   splice = Splice.moving(thread.route, visit, peg)
   error_after_splice(board, spool, splice)
-  ink_after_moving(grid, board.pegs, thread.route, visit, peg, darkness)
+  cover_after_moving(grid, board.pegs, thread.route, visit, peg, darkness)
 }
 
-// A stretch from a peg to itself lays no ink, so dropping it changes nothing.
-proof fn ink_after_moving(
+// A stretch from a peg to itself covers no cell, so dropping it changes nothing.
+proof fn cover_after_moving(
   grid: Grid,
   pegs: [Peg],
   route: [Int],
@@ -186,12 +186,12 @@ proof fn ink_after_moving(
 
   (start, end) = (max(visit - 1, 0), min(visit + 2, route.size))
   claim every cell: Int {
-    route_ink(grid, pegs, Splice.moving(route, visit, peg).section, darkness, cell)
-      == route_ink(grid, pegs, route[start..end].with_item_at(visit - start, peg), darkness, cell)
+    route_cover(grid, pegs, Splice.moving(route, visit, peg).section, darkness, cell)
+      == route_cover(grid, pegs, route[start..end].with_item_at(visit - start, peg), darkness, cell)
   }
 }
 
-proof fn part_has_less_ink(
+proof fn part_has_less_cover(
   grid: Grid,
   pegs: [Peg],
   route: [Int],
@@ -201,11 +201,11 @@ proof fn part_has_less_ink(
   cell: Int,
 ) {
   require 0 <= start <= end <= route.size
-  claim route_ink(grid, pegs, route[start..end], darkness, cell)
-    <= route_ink(grid, pegs, route, darkness, cell)
+  claim route_cover(grid, pegs, route[start..end], darkness, cell)
+    <= route_cover(grid, pegs, route, darkness, cell)
 }
 
-proof fn canvas_has_ink_of_part(board: Board, spool: Int, start: Int, end: Int) {
+proof fn canvas_has_cover_of_part(board: Board, spool: Int, start: Int, end: Int) {
   require 0 <= spool < board.threads.size
 
   thread = board.threads[spool]
@@ -213,11 +213,11 @@ proof fn canvas_has_ink_of_part(board: Board, spool: Int, start: Int, end: Int) 
   require 0 <= start <= end <= thread.route.size
 
   (grid, darkness) = (board.canvas.grid, thread.spool.darkness)
-  claim board.canvas.has_ink_of(board.pegs, thread.route[start..end], thread.layer, darkness)
+  claim board.canvas.has_cover_of(board.pegs, thread.route[start..end], thread.layer, darkness)
 
-  prove every i, ink in board.canvas.ink[thread.layer] {
-    route_ink(grid, board.pegs, thread.route[start..end], darkness, i) <= ink
+  prove every i, cover in board.canvas.cover[thread.layer] {
+    route_cover(grid, board.pegs, thread.route[start..end], darkness, i) <= cover
   } by {
-    part_has_less_ink(grid, board.pegs, thread.route, start, end, darkness, i)
+    part_has_less_cover(grid, board.pegs, thread.route, start, end, darkness, i)
   }
 }

@@ -21,15 +21,15 @@ proof fn gain_of_one(canvas: Canvas, pegs: [Peg], from: Int, to: Int, layer: Int
       i => canvas.gain_from(
         i,
         layer,
-        line.ink_laid(canvas.grid, pegs[from], pegs[to], darkness, i),
+        line.cover_laid(canvas.grid, pegs[from], pegs[to], darkness, i),
         0,
       )
     )
 
   error_by_index(canvas, layer)
   prove every i: Int {
-    route_ink(canvas.grid, pegs, [from, to], darkness, i)
-      == line.ink_laid(canvas.grid, pegs[from], pegs[to], darkness, i)
+    route_cover(canvas.grid, pegs, [from, to], darkness, i)
+      == line.cover_laid(canvas.grid, pegs[from], pegs[to], darkness, i)
   }
 }
 
@@ -48,30 +48,37 @@ proof fn gain_of_two(
       i => canvas.gain_from(
         i,
         layer,
-        line.ink_laid(canvas.grid, pegs[from], pegs[via], darkness, i)
-          + line.ink_laid(canvas.grid, pegs[via], pegs[to], darkness, i),
+        line.cover_laid(canvas.grid, pegs[from], pegs[via], darkness, i)
+          + line.cover_laid(canvas.grid, pegs[via], pegs[to], darkness, i),
         0,
       )
     )
 
   error_by_index(canvas, layer)
   prove every i: Int {
-    route_ink(canvas.grid, pegs, [from, via, to], darkness, i)
-      == line.ink_laid(canvas.grid, pegs[from], pegs[via], darkness, i)
-        + line.ink_laid(canvas.grid, pegs[via], pegs[to], darkness, i)
+    route_cover(canvas.grid, pegs, [from, via, to], darkness, i)
+      == line.cover_laid(canvas.grid, pegs[from], pegs[via], darkness, i)
+        + line.cover_laid(canvas.grid, pegs[via], pegs[to], darkness, i)
   }
 }
 
-proof fn same_ink_same_error(a: Canvas, b: Canvas, at: Int, layer: Int, more_a: Int, more_b: Int) {
-  require a.differs_only_in(layer, b), 0 <= layer < a.ink.size, 0 <= at < a.cells.size
-  require a.ink[layer][at] + more_a == b.ink[layer][at] + more_b
+proof fn same_cover_same_error(
+  a: Canvas,
+  b: Canvas,
+  at: Int,
+  layer: Int,
+  more_a: Int,
+  more_b: Int,
+) {
+  require a.differs_only_in(layer, b), 0 <= layer < a.cover.size, 0 <= at < a.cells.size
+  require a.cover[layer][at] + more_a == b.cover[layer][at] + more_b
   claim a.error_with(at, layer, more_a) == b.error_with(at, layer, more_b)
 
-  prove inks_with(a.ink, at, layer, more_a) == inks_with(b.ink, at, layer, more_b)
+  prove covers_with(a.cover, at, layer, more_a) == covers_with(b.cover, at, layer, more_b)
 }
 
-proof fn same_ink_same_canvas(a: Canvas, b: Canvas, layer: Int) {
-  require a.differs_only_in(layer, b), 0 <= layer < a.ink.size, a.ink[layer] == b.ink[layer]
+proof fn same_cover_same_canvas(a: Canvas, b: Canvas, layer: Int) {
+  require a.differs_only_in(layer, b), 0 <= layer < a.cover.size, a.cover[layer] == b.cover[layer]
   claim identical(a, b)
 }
 
@@ -84,12 +91,12 @@ proof fn error_after_swapping(
   layer: Int,
   darkness: u8,
 ) {
-  require 0 <= layer < canvas.ink.size, swapped.differs_only_in(layer, canvas)
-  require every i, ink in canvas.ink[layer] {
-    swapped.ink[layer][i]
-      == ink
-        - route_ink(canvas.grid, pegs, removed, darkness, i)
-        + route_ink(canvas.grid, pegs, added, darkness, i)
+  require 0 <= layer < canvas.cover.size, swapped.differs_only_in(layer, canvas)
+  require every i, cover in canvas.cover[layer] {
+    swapped.cover[layer][i]
+      == cover
+        - route_cover(canvas.grid, pegs, removed, darkness, i)
+        + route_cover(canvas.grid, pegs, added, darkness, i)
   }
 
   claim swapped.error == canvas.error_after(pegs, removed, added, layer, darkness)
@@ -97,15 +104,15 @@ proof fn error_after_swapping(
   error_by_index(swapped, layer)
   prove every i in 0..canvas.cells.size {
     swapped.error_with(i, layer, 0)
-      == canvas.error_with(i, layer, canvas.more_ink(pegs, removed, added, darkness, i))
+      == canvas.error_with(i, layer, canvas.more_cover(pegs, removed, added, darkness, i))
   } by {
-    same_ink_same_error(
+    same_cover_same_error(
       swapped,
       canvas,
       i,
       layer,
       0,
-      canvas.more_ink(pegs, removed, added, darkness, i),
+      canvas.more_cover(pegs, removed, added, darkness, i),
     )
   }
 }
@@ -119,25 +126,25 @@ proof fn error_after_erasing(
   layer: Int,
   darkness: u8,
 ) {
-  require 0 <= layer < canvas.ink.size, erased.differs_only_in(layer, canvas)
-  require every i, ink in canvas.ink[layer] {
-    erased.ink[layer][i] == ink - route_ink(canvas.grid, pegs, removed, darkness, i)
+  require 0 <= layer < canvas.cover.size, erased.differs_only_in(layer, canvas)
+  require every i, cover in canvas.cover[layer] {
+    erased.cover[layer][i] == cover - route_cover(canvas.grid, pegs, removed, darkness, i)
   }
 
   claim erased.error_after(pegs, [], added, layer, darkness)
     == canvas.error_after(pegs, removed, added, layer, darkness)
 
   prove every i in 0..canvas.cells.size {
-    erased.error_with(i, layer, erased.more_ink(pegs, [], added, darkness, i))
-      == canvas.error_with(i, layer, canvas.more_ink(pegs, removed, added, darkness, i))
+    erased.error_with(i, layer, erased.more_cover(pegs, [], added, darkness, i))
+      == canvas.error_with(i, layer, canvas.more_cover(pegs, removed, added, darkness, i))
   } by {
-    same_ink_same_error(
+    same_cover_same_error(
       erased,
       canvas,
       i,
       layer,
-      erased.more_ink(pegs, [], added, darkness, i),
-      canvas.more_ink(pegs, removed, added, darkness, i),
+      erased.more_cover(pegs, [], added, darkness, i),
+      canvas.more_cover(pegs, removed, added, darkness, i),
     )
   }
 }
@@ -159,9 +166,9 @@ proof fn error_either_way(
   gain_of_one(canvas, pegs, to, from, layer, darkness)
 }
 
-spec fn Canvas.gain_ahead(self, walk: line.Walk, layer: Int, ink: Int) -> Int {
+spec fn Canvas.gain_ahead(self, walk: line.Walk, layer: Int, cover: Int) -> Int {
   range_list(0, @cells.size)
-    .sum(i => if walk.will_visit(i) { @gain_from(i, layer, ink, 0) } else { 0 })
+    .sum(i => if walk.will_visit(i) { @gain_from(i, layer, cover, 0) } else { 0 })
 }
 
 spec fn Canvas.correction_ahead(
@@ -169,11 +176,11 @@ spec fn Canvas.correction_ahead(
   first: line.Walk,
   second: line.Walk,
   layer: Int,
-  first_ink: Int,
-  ink: Int,
+  first_cover: Int,
+  cover: Int,
 ) -> Int {
   range_list(0, @cells.size).sum(i => if first.will_visit(i) and second.will_visit(i) {
-    @gain_from(i, layer, ink, first_ink) - @gain_from(i, layer, ink, 0)
+    @gain_from(i, layer, cover, first_cover) - @gain_from(i, layer, cover, 0)
   } else {
     0
   })

@@ -29,10 +29,10 @@ pub proof fn layers_have_spools_shades(spools: [Spool]) {
   if spools.size > 0 { layers_have_spools_shades(spools[..spools.size - 1]) }
 }
 
-pub proof fn shade_is_between(palette: Palette, inks: [Int]) {
-  shade = palette.shade_under(inks)
+pub proof fn shade_is_between(palette: Palette, covers: [Int]) {
+  shade = palette.shade_under(covers)
   claim shade <= palette.board or any layer in palette.layers { shade <= layer }
   claim shade >= palette.board or any layer in palette.layers { shade >= layer }
 
-  if inks.size > 0 { shade_is_between(palette, inks[..inks.size - 1]) }
+  if covers.size > 0 { shade_is_between(palette, covers[..covers.size - 1]) }
 }

@@ -1,10 +1,10 @@
-// The geometry that a Walk and the ink of a stretch rely on.
+// The geometry that a Walk and the cover of a stretch rely on.
 
 part of line
 
-// The middle of a darkened cell is within half a cell of the stretch's line.
-proof fn darkened_cell_is_on_line(grid: Grid, from: Peg, to: Peg, cell: Int) {
-  require darkens(grid, from, to, cell), grid.columns > 0
+// The middle of a covered cell is within half a cell of the stretch's line.
+proof fn covered_cell_is_on_line(grid: Grid, from: Peg, to: Peg, cell: Int) {
+  require covers_cell(grid, from, to, cell), grid.columns > 0
 
   x = (2 * (cell % grid.columns) + 1) * grid.cell_size - 2 * from.x
   y = (2 * (cell / grid.columns) + 1) * grid.cell_size - 2 * from.y
@@ -44,14 +44,14 @@ proof fn shared_cell_is_near(grid: Grid, from: Peg, via: Peg, to: Peg, cell: Int
   (x1, y1, x2, y2) = (from.x - via.x, from.y - via.y, to.x - via.x, to.y - via.y)
   (side1, side2) = (max(x1.abs(), y1.abs()), max(x2.abs(), y2.abs()))
 
-  require darkens(grid, from, via, cell), darkens(grid, via, to, cell)
+  require covers_cell(grid, from, via, cell), covers_cell(grid, via, to, cell)
   require grid.cell_size * (side1 * side2) < reach * (x1 * y2 - x2 * y1).abs()
 
   claim is_near(grid, via, cell, reach)
 
   either_way(grid, from, via, 0)
-  darkened_cell_is_on_line(grid, via, from, cell)
-  darkened_cell_is_on_line(grid, via, to, cell)
+  covered_cell_is_on_line(grid, via, from, cell)
+  covered_cell_is_on_line(grid, via, to, cell)
   x = (2 * (cell % grid.columns) + 1) * grid.cell_size - 2 * via.x
   y = (2 * (cell / grid.columns) + 1) * grid.cell_size - 2 * via.y
   near_both_lines(x1, y1, x2, y2, x, y, grid.cell_size, side1, side2)

@@ -12,7 +12,7 @@ pub proof fn preview_is_between(plan: Plan, picture: Picture, pegs: [Peg], spool
     (shade <= plan.board_shade or any spool in spools { shade <= spool.shade })
       and (shade >= plan.board_shade or any spool in spools { shade >= spool.shade })
   } by {
-    layers.shade_is_between(wound.palette, wound.inks_on(cell))
+    layers.shade_is_between(wound.palette, wound.covers_on(cell))
   }
 }
 
@@ -29,15 +29,15 @@ pub proof fn black_on_white_subtracts(plan: Plan, picture: Picture, pegs: [Peg],
       shade == max(
         0,
         255 - range_list(0, spools.size).sum(i => {
-          route_ink(picture.grid, pegs, plan.windings[i].pegs, spools[i].darkness, cell)
+          route_cover(picture.grid, pegs, plan.windings[i].pegs, spools[i].darkness, cell)
         }),
       )
     } by {
-      prove wound.ink_on(0, cell) == range_list(0, spools.size).sum(i => {
-        route_ink(picture.grid, pegs, plan.windings[i].pegs, spools[i].darkness, cell)
+      prove wound.cover_on(0, cell) == range_list(0, spools.size).sum(i => {
+        route_cover(picture.grid, pegs, plan.windings[i].pegs, spools[i].darkness, cell)
       })
 
-      prove wound.shade_on(cell) == max(0, 255 - wound.ink_on(0, cell))
+      prove wound.shade_on(cell) == max(0, 255 - wound.cover_on(0, cell))
     }
   }
 }
