@@ -4,7 +4,9 @@
 import ./canvas { Canvas, route_cover, stretch_cover }
 import ./layers { Palette, group_into_layers, covers_with, layer_of, layer_shades }
 import ./layout { Layout, Strand }
-import ./pegs { Peg, length_with_tails, route_length, span_at, tails_needed, thread_needed }
+import ./pegs {
+  Peg, length_with_tails, length_without_tails, measure_without_tails, span_at, tails_needed,
+}
 import ./picture { Grid, Picture }
 import ./routes { Splice, is_route, stretch_sum_splice, visits_to, with_visit_moved }
 import ./spools { Spool }
@@ -210,8 +212,8 @@ pub spec fn Board.has_thread(self, thread: Thread, removed: [Int], added: [Int])
 
 spec fn Thread.length_after(self, pegs: [Peg], removed: [Int], added: [Int]) -> Int {
   @length
-    - thread_needed(pegs, removed)
-    + thread_needed(pegs, added)
+    - length_without_tails(pegs, removed)
+    + length_without_tails(pegs, added)
     - tails_needed(@route.size, @spool.tail)
     + tails_needed(@route.size - removed.size + added.size, @spool.tail)
 }
@@ -230,7 +232,9 @@ fn Thread.extra_length(self, pegs: [Peg], splice: Splice) -> i128 {
   was_used = not @route.is_empty()
   is_used = removed.size < @route.size or not splice.section.is_empty()
   more_tails = 2 * (Int(is_used) - Int(was_used))
-  route_length(pegs, splice.section) - route_length(pegs, removed) + more_tails * @spool.tail
+  measure_without_tails(pegs, splice.section)
+    - measure_without_tails(pegs, removed)
+    + more_tails * @spool.tail
 }
 
 // Makes the splice if it fits and lowers the error, and says whether it did.

@@ -20,7 +20,7 @@ inline fn Canvas.cell_gain(self, at: Int, layer: Int, cover: Int, is_black_on_wh
     and 0 <= cover <= 2 * line.max_cover
   proved require if is_black_on_white { @palette.is_black_on_white() }
   claim never panics
-  claim result == @gain_from(at, layer, cover, 0) and result.abs() <= 1 << 24
+  claim result == @fall_in_cell_error(at, layer, cover, 0) and result.abs() <= 1 << 24
 
   cell = @cells[at]
   after = if is_black_on_white {
@@ -38,7 +38,7 @@ pub fn Canvas.gain(self, from: Peg, to: Peg, layer: Size, darkness: u8) -> Int {
   claim never panics
   claim result.abs() <= 1 << 56
   claim result == range_list(0, @cells.size)
-    .sum(i => @gain_from(i, layer, line.cover_laid(@grid, from, to, darkness, i), 0))
+    .sum(i => @fall_in_cell_error(i, layer, line.cover_laid(@grid, from, to, darkness, i), 0))
 
   cover = line.cover_per_cell(from, to, darkness)
   walk = line.Walk(@grid, from, to)
@@ -74,7 +74,14 @@ inline fn Canvas.gain_along(
   gain
 }
 
-spec fn Canvas.gain_from(self, at: Int, layer: Int, cover: Int, earlier_cover: Int) -> Int {
+// How much one cell's error would fall if a layer got more cover, on top of some earlier cover.
+spec fn Canvas.fall_in_cell_error(
+  self,
+  at: Int,
+  layer: Int,
+  cover: Int,
+  earlier_cover: Int,
+) -> Int {
   @error_with(at, layer, earlier_cover) - @error_with(at, layer, earlier_cover + cover)
 }
 
@@ -103,7 +110,7 @@ fn Canvas.gain_via(self, from: Peg, via: Peg, to: Peg, layer: Size, darkness: u8
   claim never panics
   claim result.abs() <= 1 << 58
   claim result == range_list(0, @cells.size).sum(
-    i => @gain_from(
+    i => @fall_in_cell_error(
       i,
       layer,
       line.cover_laid(@grid, from, via, darkness, i) + line.cover_laid(@grid, via, to, darkness, i),

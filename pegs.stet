@@ -65,8 +65,9 @@ spec fn squared_distance(from: Peg, to: Peg) -> Int {
   (to.x - from.x) * (to.x - from.x) + (to.y - from.y) * (to.y - from.y)
 }
 
-// The thread that a route takes: a turn for each visit, and a span for each stretch.
-pub spec fn thread_needed(pegs: [Peg], route: [Int]) -> Int {
+// The thread from a route's first knot to its last: a turn for each visit, and a span for each
+// stretch.
+pub spec fn length_without_tails(pegs: [Peg], route: [Int]) -> Int {
   claim result >= 0
 
   route.sum(peg => turn_at(pegs, peg)) + stretch_sum(route, (from, to) => span_at(pegs, from, to))
@@ -74,7 +75,7 @@ pub spec fn thread_needed(pegs: [Peg], route: [Int]) -> Int {
 
 // All that a route takes from its spool.
 pub spec fn length_with_tails(pegs: [Peg], route: [Int], tail: Distance) -> Int {
-  thread_needed(pegs, route) + tails_needed(route.size, tail)
+  length_without_tails(pegs, route) + tails_needed(route.size, tail)
 }
 
 // A spool that's used has a tail for tying on and one for tying off.
@@ -88,10 +89,10 @@ pub spec fn span_at(pegs: [Peg], from: Int, to: Int) -> Int {
   if pegs.get(from) is some(a) and pegs.get(to) is some(b) { span(a, b) } else { 0 }
 }
 
-pub fn route_length(pegs: [Peg], route: [Int]) -> i128 {
+pub fn measure_without_tails(pegs: [Peg], route: [Int]) -> i128 {
   proved require every peg in route { 0 <= peg < pegs.size }
   claim never panics
-  claim result == thread_needed(pegs, route) and 0 <= result <= route.size << 33
+  claim result == length_without_tails(pegs, route) and 0 <= result <= route.size << 33
 
   var length: i128 = 0
   for i, peg in route {

@@ -71,6 +71,6 @@ test "the farthest pegs can be measured" {
 
 test "a route takes a span for each stretch and a turn for each visit" {
   pegs = [Peg { ..peg_at(0, 0), turn_length: 100 }, Peg { ..peg_at(3, 4), turn_length: 10 }]
-  expect route_length(pegs, []) == 0
-  expect route_length(pegs, [0, 1, 0]) == 100 + 5 + 10 + 5 + 100
+  expect measure_without_tails(pegs, []) == 0
+  expect measure_without_tails(pegs, [0, 1, 0]) == 100 + 5 + 10 + 5 + 100
 }

@@ -27,14 +27,14 @@ pub spec fn visits_to(route: [Int], peg: Int) -> Int { route.count(visit => visi
 // Moving a visit onto the peg before or after it drops it, and a thread with no stretch is unused.
 pub spec fn with_visit_moved(route: [Int], visit: Int, peg: Int) -> [Int] {
   if not (0 <= visit < route.size) { return route }
-  head = if visit > 0 and route[visit - 1] == peg { route[..visit - 1] } else { route[..visit] }
-  tail = if visit + 1 < route.size and route[visit + 1] == peg {
+  before = if visit > 0 and route[visit - 1] == peg { route[..visit - 1] } else { route[..visit] }
+  after = if visit + 1 < route.size and route[visit + 1] == peg {
     route[visit + 2..]
   } else {
     route[visit + 1..]
   }
 
-  if head.size + tail.size == 0 { [] } else { head + [peg] + tail }
+  if before.size + after.size == 0 { [] } else { before + [peg] + after }
 }
 
 // Replaces the visits `start..end` of a route with `section`.
@@ -100,16 +100,16 @@ pub proof fn stretch_sum_splice(route: [Int], splice: Splice, amount: fn(Int, In
       - stretch_sum(route[splice.start..splice.end], amount)
       + stretch_sum(splice.section, amount)
 
-  head = route[..splice.start]
+  before = route[..splice.start]
   removed = route[splice.start..splice.end]
-  tail = route[splice.end..]
+  after = route[splice.end..]
 
   // The route and the spliced route are each three pieces, joined.
-  prove route == head + removed + tail
-  stretch_sum_join(head, removed, amount)
-  stretch_sum_join(head + removed, tail, amount)
-  stretch_sum_join(head, splice.section, amount)
+  prove route == before + removed + after
+  stretch_sum_join(before, removed, amount)
+  stretch_sum_join(before + removed, after, amount)
+  stretch_sum_join(before, splice.section, amount)
 
-  // The stretches that join each section to the head and the tail are the same, so they cancel.
-  stretch_sum_join(head + splice.section, tail, amount)
+  // The stretches that join each section to the pieces around it are the same, so they cancel.
+  stretch_sum_join(before + splice.section, after, amount)
 }

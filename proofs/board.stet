@@ -123,10 +123,10 @@ proof fn fit_after_splice(board: Board, spool: Int, splice: Splice) {
   totals_after_rewinding(board.layout(), spool, splice.spliced(thread.route))
   prove thread.route == thread.route[..splice.start] + removed + thread.route[splice.end..]
   stretch_sum_splice(thread.route, splice, (from, to) => span_at(board.pegs, from, to))
-  prove thread_needed(board.pegs, splice.spliced(thread.route))
-    == thread_needed(board.pegs, thread.route)
-      - thread_needed(board.pegs, removed)
-      + thread_needed(board.pegs, splice.section)
+  prove length_without_tails(board.pegs, splice.spliced(thread.route))
+    == length_without_tails(board.pegs, thread.route)
+      - length_without_tails(board.pegs, removed)
+      + length_without_tails(board.pegs, splice.section)
   prove board.layout_after(spool, splice).strands[spool].route == splice.spliced(thread.route)
 }
 

@@ -18,7 +18,7 @@ proof fn gain_of_one(canvas: Canvas, pegs: [Peg], from: Int, to: Int, layer: Int
   require 0 <= from < pegs.size, 0 <= to < pegs.size
   claim canvas.error - canvas.error_after(pegs, [], [from, to], layer, darkness)
     == range_list(0, canvas.cells.size).sum(
-      i => canvas.gain_from(
+      i => canvas.fall_in_cell_error(
         i,
         layer,
         line.cover_laid(canvas.grid, pegs[from], pegs[to], darkness, i),
@@ -45,7 +45,7 @@ proof fn gain_of_two(
   require 0 <= from < pegs.size, 0 <= via < pegs.size, 0 <= to < pegs.size
   claim canvas.error - canvas.error_after(pegs, [], [from, via, to], layer, darkness)
     == range_list(0, canvas.cells.size).sum(
-      i => canvas.gain_from(
+      i => canvas.fall_in_cell_error(
         i,
         layer,
         line.cover_laid(canvas.grid, pegs[from], pegs[via], darkness, i)
@@ -168,7 +168,7 @@ proof fn error_either_way(
 
 spec fn Canvas.gain_ahead(self, walk: line.Walk, layer: Int, cover: Int) -> Int {
   range_list(0, @cells.size)
-    .sum(i => if walk.will_visit(i) { @gain_from(i, layer, cover, 0) } else { 0 })
+    .sum(i => if walk.will_visit(i) { @fall_in_cell_error(i, layer, cover, 0) } else { 0 })
 }
 
 spec fn Canvas.correction_ahead(
@@ -180,7 +180,7 @@ spec fn Canvas.correction_ahead(
   cover: Int,
 ) -> Int {
   range_list(0, @cells.size).sum(i => if first.will_visit(i) and second.will_visit(i) {
-    @gain_from(i, layer, cover, first_cover) - @gain_from(i, layer, cover, 0)
+    @fall_in_cell_error(i, layer, cover, first_cover) - @fall_in_cell_error(i, layer, cover, 0)
   } else {
     0
   })
