@@ -8,7 +8,7 @@ import ./pegs {
   Peg, length_with_tails, length_without_tails, measure_without_tails, span_at, tails_needed,
 }
 import ./picture { Grid, Picture }
-import ./routes { Splice, is_route, stretch_sum_splice, visits_to, with_visit_moved }
+import ./routes { Neighborhood, Splice, is_route, stretch_sum_splice, visits_to }
 import ./spools { Spool }
 
 part proofs/board
@@ -153,7 +153,7 @@ pub fn Board.gains_of_moving(edit self, spool: Size, visit: Size) -> List<Int> {
   }
 
   thread = @threads[spool]
-  (start, end) = (max(visit - 1, 0), min(visit + 2, thread.route.size))
+  Neighborhood { start, end } = Neighborhood(thread.route, visit)
   proof canvas_has_cover_of_part(self, spool, start, end)
   @canvas.gains_of_moving(
     @pegs,

@@ -169,7 +169,7 @@ fn Canvas.gains_between(
 }
 
 // For each peg, how much the error would fall if one visit of a route were moved there. The route
-// is just that visit and its neighbors.
+// is just that visit's neighborhood.
 pub fn Canvas.gains_of_moving(
   edit self,
   pegs: [Peg],

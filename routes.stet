@@ -37,13 +37,27 @@ pub spec fn with_visit_moved(route: [Int], visit: Int, peg: Int) -> [Int] {
   if before.size + after.size == 0 { [] } else { before + [peg] + after }
 }
 
+// The positions `start..end` of a visit and its neighbors. Moving the visit changes only the
+// stretches among them.
+pub data Neighborhood { start: Size, end: Size }
+
+pub fn Neighborhood.new(route: [Int], visit: Size) -> Neighborhood {
+  require visit < route.size
+  claim every i: Int {
+    (result.start <= i < result.end) == (0 <= i < route.size and (i - visit).abs() <= 1)
+  }
+
+  Neighborhood { start: max(visit - 1, 0), end: min(visit + 2, route.size) }
+}
+
 // Replaces the visits `start..end` of a route with `section`.
 pub data Splice { start: Size, end: Size, section: List<Int> } where start <= end
 
 // The splice that moves one visit of a route to another peg.
 pub fn Splice.moving(route: [Int], visit: Size, peg: Int) -> Splice {
   require visit < route.size
-  claim result.start == max(visit - 1, 0) and result.end == min(visit + 2, route.size)
+  spec near = Neighborhood(route, visit)
+  claim result.start == near.start and result.end == near.end
   claim result.section.size <= result.end - result.start
   claim if route.size > 1 {
     result.keeps_ends(route) and result.spliced(route) == with_visit_moved(route, visit, peg)
@@ -53,7 +67,7 @@ pub fn Splice.moving(route: [Int], visit: Size, peg: Int) -> Splice {
     if is_route(count, route) and 0 <= peg < count { is_route(count, result.section) }
   }
 
-  (start, end) = (max(visit - 1, 0), min(visit + 2, route.size))
+  Neighborhood { start, end } = Neighborhood(route, visit)
   var section = List<Int>()
   if start < visit and route[start] != peg { section.push(route[start]) }
   section.push(peg)

@@ -157,13 +157,13 @@ proof fn error_after_moving(board: Board, spool: Int, visit: Int, peg: Int) {
   require 0 <= peg < board.pegs.size
 
   thread = board.threads[spool]
-  (start, end) = (max(visit - 1, 0), min(visit + 2, thread.route.size))
-  removed = thread.route[start..end]
+  near = Neighborhood(thread.route, visit)
+  removed = thread.route[near.start..near.end]
   (grid, darkness) = (board.canvas.grid, thread.spool.darkness)
   claim board.layout().moved(spool, visit, peg).error() == board.canvas.error_after(
     board.pegs,
     removed,
-    removed.with_item_at(visit - start, peg),
+    removed.with_item_at(visit - near.start, peg),
     thread.layer,
     darkness,
   )
@@ -184,10 +184,11 @@ proof fn cover_after_moving(
 ) {
   require 0 <= visit < route.size <= 1 << 48, 0 <= peg < pegs.size
 
-  (start, end) = (max(visit - 1, 0), min(visit + 2, route.size))
+  near = Neighborhood(route, visit)
+  moved = route[near.start..near.end].with_item_at(visit - near.start, peg)
   claim every cell: Int {
     route_cover(grid, pegs, Splice.moving(route, visit, peg).section, darkness, cell)
-      == route_cover(grid, pegs, route[start..end].with_item_at(visit - start, peg), darkness, cell)
+      == route_cover(grid, pegs, moved, darkness, cell)
   }
 }
 
