@@ -32,11 +32,14 @@ pub type Board {
       and thread.length <= thread.spool.length
   }
   claim @turns.size == @pegs.size and every number, peg in @pegs {
-    @turns[number] == turns_on(@threads, number) and @turns[number] <= peg.capacity
+    @turns[number] == layout_from(@picture, @canvas.palette, @pegs, @threads).turns_on(number)
+      and @turns[number] <= peg.capacity
   }
   claim every thread in @threads { thread.layer < @canvas.cover.size }
   claim every layer, cells in @canvas.cover {
-    every i, cover in cells { cover == cover_on(@canvas.grid, @pegs, @threads, layer, i) }
+    every i, cover in cells {
+      cover == layout_from(@picture, @canvas.palette, @pegs, @threads).cover_on(layer, i)
+    }
   }
   claim @errors.last() == @canvas.error
     and every i in 1..@errors.size { @errors[i] < @errors[i - 1] }
@@ -44,20 +47,23 @@ pub type Board {
   // No other method changes a thread, so none gets around what `wind` claims of `try_splice`.
   claim every method except [try_splice] { @threads == old @threads }
 
-pub spec fn Board.layout(self) -> Layout {
+pub spec fn Board.layout(self) -> Layout { layout_from(@picture, @canvas.palette, @pegs, @threads) }
+
+// The board's own claims call this, since `Board.layout` assumes that they already hold.
+spec fn layout_from(picture: Picture, palette: Palette, pegs: [Peg], threads: [Thread]) -> Layout {
   opaque
 
-  claim result.picture == @picture and result.pegs == @pegs and result.strands.size == @threads.size
-  claim result.palette == @canvas.palette
-  claim every i, thread in @threads {
+  claim result.picture == picture and result.pegs == pegs and result.strands.size == threads.size
+  claim result.palette == palette
+  claim every i, thread in threads {
     result.strands[i].spool == thread.spool
       and result.strands[i].layer == thread.layer
       and result.strands[i].route == thread.route
   }
 
   strands =
-    @threads.map(thread => Strand { spool: thread.spool, layer: thread.layer, route: thread.route })
-  Layout { picture: @picture, palette: @canvas.palette, pegs: @pegs, strands }
+    threads.map(thread => Strand { spool: thread.spool, layer: thread.layer, route: thread.route })
+  Layout { picture, palette, pegs, strands }
 }
 
 // What the layout would be after a splice.
@@ -67,18 +73,6 @@ pub spec fn Board.layout_after(self, spool: Int, splice: Splice) -> Layout {
 
 pub spec fn Board.only_grows_by_best(self, spool: Int, splice: Splice) -> Bool {
   @layout().only_grows_by_best(spool, splice.spliced(@layout().route(spool)))
-}
-
-pub spec fn turns_on(threads: [Thread], peg: Int) -> Int {
-  threads.sum(thread => visits_to(thread.route, peg))
-}
-
-pub spec fn cover_on(grid: Grid, pegs: [Peg], threads: [Thread], layer: Int, cell: Int) -> Int {
-  threads.sum(thread => if thread.layer == layer {
-    route_cover(grid, pegs, thread.route, thread.spool.darkness, cell)
-  } else {
-    0
-  })
 }
 
 pub fn Board.new(picture: Picture, pegs: [Peg], spools: [Spool], board_shade: u8 = 255) -> Board {
@@ -201,7 +195,7 @@ pub fn Board.obstacle(self, spool: Size, splice: Splice) -> Obstacle? {
 
 pub spec fn Board.has_room(self, removed: [Int], added: [Int]) -> Bool {
   every number, peg in @pegs {
-    turns_on(@threads, number) - visits_to(removed, number) + visits_to(added, number)
+    @layout().turns_on(number) - visits_to(removed, number) + visits_to(added, number)
       <= peg.capacity
   }
 }

@@ -2,19 +2,8 @@
 
 part of board
 
-proof fn totals_are_true(board: Board) {
-  claim every peg: Int { board.layout().turns_on(peg) == turns_on(board.threads, peg) }
-  claim every layer: Int {
-    every cell: Int {
-      board.layout().cover_on(layer, cell)
-        == cover_on(board.canvas.grid, board.pegs, board.threads, layer, cell)
-    }
-  }
-}
-
 pub proof fn shades_are_true(board: Board) {
   claim every i, cell in board.canvas.cells { cell.shade == board.layout().shade_on(i) } by {
-    totals_are_true(board)
     prove board.layout().covers_on(i) == covers_with(board.canvas.cover, i, 0, 0)
   }
 }
@@ -119,9 +108,15 @@ proof fn fit_after_splice(board: Board, spool: Int, splice: Splice) {
   claim board.layout_after(spool, splice).spools_last()
     == board.has_thread(thread, removed, splice.section)
 
-  totals_are_true(board)
   totals_after_rewinding(board.layout(), spool, splice.spliced(thread.route))
   prove thread.route == thread.route[..splice.start] + removed + thread.route[splice.end..]
+
+  // Without this, the claim about the pegs takes a long search.
+  prove every peg: Int {
+    board.layout_after(spool, splice).turns_on(peg)
+      == board.layout().turns_on(peg) - visits_to(removed, peg) + visits_to(splice.section, peg)
+  }
+
   stretch_sum_splice(thread.route, splice, (from, to) => span_at(board.pegs, from, to))
   prove length_without_tails(board.pegs, splice.spliced(thread.route))
     == length_without_tails(board.pegs, thread.route)
