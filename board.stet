@@ -10,6 +10,7 @@ import ./pegs {
 import ./picture { Grid, Picture }
 import ./routes { Neighborhood, Splice, is_route, stretch_sum_splice, visits_to }
 import ./spools { Spool }
+import ./stops { Stop }
 
 part proofs/board
 
@@ -73,6 +74,11 @@ pub spec fn Board.layout_after(self, spool: Int, splice: Splice) -> Layout {
 
 pub spec fn Board.only_grows_by_best(self, spool: Int, splice: Splice) -> Bool {
   @layout().only_grows_by_best(spool, splice.spliced(@layout().route(spool)))
+}
+
+// Whether no spool can go on, and these are their reasons.
+pub spec fn Board.stops_for(self, stops: [Stop]) -> Bool {
+  stops.size == @threads.size and every spool, stop in stops { @layout().stops_for(spool, stop) }
 }
 
 pub fn Board.new(picture: Picture, pegs: [Peg], spools: [Spool], board_shade: u8 = 255) -> Board {

@@ -5,8 +5,8 @@ pub module
 must only panic explicitly
 must terminate
 
-import ./board { Board, shades_are_true }
-import ./canvas { error_of_preview }
+import ./board { Board }
+import ./canvas
 import ./extend { extend_threads }
 import ./pegs
 import ./picture
@@ -14,6 +14,8 @@ import ./plan
 import ./reroute { reroute_threads }
 import ./spools
 import ./stops
+
+part proofs/threadart
 
 pub type Coordinate = pegs.Coordinate
 pub type Distance = pegs.Distance
@@ -69,29 +71,46 @@ pub fn wind(
   claim result.rounds <= max_rounds and (result.ending is :settled or result.rounds == max_rounds)
 
   var board = Board(picture, pegs, spools, board_shade)
-  spec bare = board
   var stops = extend_threads(edit board)
-  var rounds = 0, ending = Ending.round_limit
-  while rounds < max_rounds and ending is not :settled {
-    invariant board.is_like(bare) and stops.size == spools.size and rounds <= max_rounds
+  (rounds, ending) = reroute_in_rounds(edit board, edit stops, max_rounds)
+  planned = plan_from(board, stops, rounds, ending)
+  proof plan_is_true(planned, board, spools)
+  planned
+}
 
-    // Both kinds of reason are true of the board as each round leaves it.
-    invariant every spool, stop in stops { board.layout().stops_for(spool, stop) }
-    invariant if ending is :settled { board.layout().is_settled() }
+// Returns how many rounds it made, and why no more. It keeps each spool's stop up to date.
+fn reroute_in_rounds(
+  edit board: Board,
+  edit stops: List<Stop>,
+  max_rounds: Count,
+) -> (Int, Ending) {
+  proved require board.stops_for(stops)
+  claim terminates
+  claim never panics except [canvas.too_much_cover]
+  claim board.is_like(old board) and board.stops_for(stops)
+  claim if result.1 is :settled { board.layout().is_settled() }
+  claim result.0 <= max_rounds and (result.1 is :settled or result.0 == max_rounds)
+
+  var rounds = 0
+  while rounds < max_rounds {
+    invariant board.is_like(old board) and board.stops_for(stops) and rounds <= max_rounds
     decreases max_rounds - rounds
 
     error_before = board.canvas.error
     reroute_threads(edit board)
     stops = extend_threads(edit board)
     rounds += 1
-    if board.canvas.error == error_before { ending = :settled }
+    if board.canvas.error == error_before { return (rounds, :settled) }
   }
 
-  spec layout = board.layout()
-  spec painted = board.canvas
-  proof shades_are_true(board)
-  planned = Plan {
-    windings: List.filled_by(spools.size, i => {
+  (rounds, :round_limit)
+}
+
+fn plan_from(board: Board, stops: [Stop], rounds: Int, ending: Ending) -> Plan {
+  proved require stops.size == board.threads.size
+
+  Plan {
+    windings: List.filled_by(board.threads.size, i => {
       thread = board.threads[i]
       Winding {
         pegs: thread.route,
@@ -106,15 +125,6 @@ pub fn wind(
     errors: board.errors,
     rounds,
     ending,
-    board_shade,
+    board_shade: board.canvas.palette.board,
   }
-
-  // The proof of `has_true_error` takes a minute without this.
-  proof error_of_preview(painted, picture, planned.preview)
-  prove plan.layout_of(planned, picture, pegs, spools).strands == layout.strands
-  prove identical(plan.layout_of(planned, picture, pegs, spools), layout)
-  prove planned.has_true_preview(picture, pegs, spools)
-  proof plan.preview_is_between(planned, picture, pegs, spools)
-  proof plan.black_on_white_subtracts(planned, picture, pegs, spools)
-  planned
 }
