@@ -93,6 +93,7 @@ fn reroute_in_rounds(
 
   var rounds = 0
   while rounds < max_rounds {
+    // Each round ends by extending the threads, so the stops are true of the board that it leaves.
     invariant board.is_like(old board) and board.stops_for(stops) and rounds <= max_rounds
     decreases max_rounds - rounds
 

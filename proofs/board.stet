@@ -3,9 +3,7 @@
 part of board
 
 pub proof fn shades_are_true(board: Board) {
-  claim every i, cell in board.canvas.cells { cell.shade == board.layout().shade_on(i) } by {
-    prove board.layout().covers_on(i) == covers_with(board.canvas.cover, i, 0, 0)
-  }
+  claim every i, cell in board.canvas.cells { cell.shade == board.layout().shade_on(i) }
 }
 
 pub proof fn error_is_true(board: Board) {
@@ -72,7 +70,6 @@ proof fn covers_after_splice(board: Board, spool: Int, splice: Splice, cell: Int
   claim board.layout_after(spool, splice).covers_on(cell)
     == covers_with(board.canvas.cover, cell, thread.layer, more_cover)
 
-  totals_after_rewinding(board.layout(), spool, splice.spliced(thread.route))
   cover_after_splice(grid, board.pegs, thread.route, splice, darkness)
   prove every layer, cover in board.canvas.cover {
     board.layout_after(spool, splice).cover_on(layer, cell)

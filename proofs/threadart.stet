@@ -32,8 +32,6 @@ proof fn plan_is_true(planned: Plan, board: Board, spools: [Spool]) {
   // The proof of `has_true_error` takes a minute without this.
   error_of_preview(board.canvas, picture, planned.preview)
   prove plan.layout_of(planned, picture, pegs, spools).strands == board.layout().strands
-  prove identical(plan.layout_of(planned, picture, pegs, spools), board.layout())
-  prove planned.has_true_preview(picture, pegs, spools)
   plan.preview_is_between(planned, picture, pegs, spools)
   plan.black_on_white_subtracts(planned, picture, pegs, spools)
 }
